@@ -1,0 +1,29 @@
+// Slow, obvious versions of the package's rules, which call none of its code.
+import ../core/geometry { Point }
+
+pub fn points_of(pairs: [(Int, Int)]) -> List<Point> { pairs.map(((x, y)) => Point { x, y }) }
+
+pub fn cross(origin: Point, a: Point, b: Point) -> i128 {
+  i128(a.x - origin.x) * i128(b.y - origin.y) - i128(b.x - origin.x) * i128(a.y - origin.y)
+}
+
+pub fn dot(origin: Point, a: Point, b: Point) -> i128 {
+  i128(a.x - origin.x) * i128(b.x - origin.x) + i128(a.y - origin.y) * i128(b.y - origin.y)
+}
+
+pub fn lies_on(point: Point, a: Point, b: Point) -> Bool {
+  cross(point, a, b) == 0 and dot(point, a, b) <= 0
+}
+
+// Segments meet if an end of one lies on the other, or each has its ends on both sides of the
+// other.
+pub fn segments_meet(a: Point, b: Point, c: Point, d: Point) -> Bool {
+  lies_on(a, c, d)
+    or lies_on(b, c, d)
+    or lies_on(c, a, b)
+    or lies_on(d, a, b)
+    or (are_opposite(cross(a, b, c), cross(a, b, d))
+      and are_opposite(cross(c, d, a), cross(c, d, b)))
+}
+
+fn are_opposite(a: i128, b: i128) -> Bool { a < 0 < b or b < 0 < a }
