@@ -27,3 +27,31 @@ pub fn segments_meet(a: Point, b: Point, c: Point, d: Point) -> Bool {
 }
 
 fn are_opposite(a: i128, b: i128) -> Bool { a < 0 < b or b < 0 < a }
+
+// Says whether a point that isn't on a simple ring is inside it. It counts crossings of a ray
+// that's tilted too little to pass through any other grid point.
+pub fn is_inside(point: Point, ring: [Point]) -> Bool {
+  run: i128 = 1 << 40
+  var is_odd = false
+  for i, a in ring {
+    b = ring[(i + 1) % ring.size]
+    side_a = run * i128(a.y - point.y) - i128(a.x - point.x)
+    side_b = run * i128(b.y - point.y) - i128(b.x - point.x)
+    if are_opposite(side_a, side_b) and (cross(point, a, b) > 0) == (side_b > 0) {
+      is_odd = not is_odd
+    }
+  }
+
+  is_odd
+}
+
+// Adds up the trapezoids under the edges. It's positive for a counterclockwise ring.
+pub fn twice_area(ring: [Point]) -> i128 {
+  var total: i128 = 0
+  for i, a in ring {
+    b = ring[(i + 1) % ring.size]
+    total += i128(a.x - b.x) * i128(a.y + b.y)
+  }
+
+  total
+}

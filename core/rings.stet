@@ -1,0 +1,92 @@
+// A ring is a list of points, each joined to the next, and the last to the first. These functions
+// measure one, and don't assume that it's simple.
+import ./geometry { Point, Segment, cross, turn }
+
+// A vertex and its two neighbors.
+pub data Corner { before: Point, at: Point, after: Point }
+
+pub fn next_index(ring: [Point], index: Int) -> Int {
+  require 0 <= index < ring.size
+  claim result == (index + 1) % ring.size
+
+  if index + 1 == ring.size { 0 } else { index + 1 }
+}
+
+// Returns the edge that leaves a vertex.
+pub fn edge(ring: [Point], index: Int) -> Segment {
+  require 0 <= index < ring.size
+
+  Segment { from: ring[index], to: ring[next_index(ring, index)] }
+}
+
+pub fn corner(ring: [Point], index: Int) -> Corner {
+  require 0 <= index < ring.size
+
+  before = ring[if index == 0 { ring.size - 1 } else { index - 1 }]
+  Corner { before, at: ring[index], after: ring[next_index(ring, index)] }
+}
+
+// This is positive for a left turn, and negative for a right turn.
+pub fn Corner.bend(self) -> i128 { turn(@before, @at, @after) }
+
+// This is positive if the path carries on forward, zero at a right angle, and negative if it turns
+// back.
+pub fn Corner.advance(self) -> i128 {
+  i128(@at.x - @before.x) * i128(@after.x - @at.x)
+    + i128(@at.y - @before.y) * i128(@after.y - @at.y)
+}
+
+pub fn Corner.is_straight(self) -> Bool { @bend() == 0 and @advance() > 0 }
+
+pub fn count_corners(ring: [Point], matches: pure fn(Corner) -> Bool) -> Size {
+  claim result == range_list(0, ring.size).count(i => matches(corner(ring, i)))
+
+  var count = 0
+  for index in 0..ring.size {
+    if matches(corner(ring, index)) { count += 1 }
+  }
+
+  count
+}
+
+// Returns twice the area, which is always a whole number. It's positive if the ring runs
+// counterclockwise.
+pub fn twice_signed_area(ring: [Point]) -> i128 {
+  claim result == shoelace(ring)
+
+  var total: i128 = 0
+  for index in 0..ring.size {
+    total += turn(Point { x: 0, y: 0 }, ring[index], ring[next_index(ring, index)])
+  }
+
+  total
+}
+
+// Says whether a ray from the point toward greater x crosses the edge. An edge includes its lower
+// end and not its upper one, so a ray through a vertex is counted properly.
+pub fn ray_crosses(point: Point, edge: Segment) -> Bool {
+  if edge.from.y <= point.y < edge.to.y { return turn(edge.from, edge.to, point) > 0 }
+  edge.to.y <= point.y < edge.from.y and turn(edge.from, edge.to, point) < 0
+}
+
+// Says whether a point that isn't on the ring is inside it.
+pub fn encloses(ring: [Point], point: Point) -> Bool {
+  claim result == is_inside(point, ring)
+
+  var crossings = 0
+  for index in 0..ring.size {
+    if ray_crosses(point, edge(ring, index)) { crossings += 1 }
+  }
+
+  crossings % 2 == 1
+}
+
+pub spec fn shoelace(ring: [Point]) -> Int {
+  range_list(0, ring.size)
+    .sum(i => ring[i].x * ring[(i + 1) % ring.size].y - ring[(i + 1) % ring.size].x * ring[i].y)
+}
+
+// The even-odd rule.
+pub spec fn is_inside(point: Point, ring: [Point]) -> Bool {
+  range_list(0, ring.size).count(i => ray_crosses(point, edge(ring, i))) % 2 == 1
+}
