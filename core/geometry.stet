@@ -71,11 +71,12 @@ pub fn Segment.side_of(self, other: Segment) -> Side {
 
 // Says whether two segments have any point in common, even an end.
 pub fn Segment.meets(self, other: Segment) -> Bool {
-  claim if not result { are_apart(self, other) }
+  claim if not result { are_apart(self, other) and are_apart(other, self) }
 
   proof line_separates(self, self, other)
   proof line_separates(other, self, other)
   proof boxes_separate(self, other)
+  proof apart_is_mutual(self, other)
   @bounds().overlaps(other.bounds())
     and @side_of(other) == :neither
     and other.side_of(self) == :neither

@@ -48,3 +48,12 @@ proof fn mix_keeps_sign(a: Int, b: Int, s: Int, q: Int) {
 proof fn boxes_separate(one: Segment, other: Segment) {
   claim if not one.bounds().overlaps(other.bounds()) { are_apart(one, other) }
 }
+
+proof fn apart_is_mutual(one: Segment, other: Segment) {
+  claim if are_apart(one, other) { are_apart(other, one) }
+
+  prove every places: Places {
+    meet_at(other, one, places)
+      == meet_at(one, other, Places { s: places.t, t: places.s, q: places.q })
+  }
+}

@@ -55,3 +55,20 @@ pub fn twice_area(ring: [Point]) -> i128 {
 
   total
 }
+
+// Says whether any two edges meet, apart from neighbors in one ring.
+pub fn has_contact(rings: [List<Point>]) -> Bool {
+  for r, one in rings {
+    for s, other in rings[..r + 1] {
+      for i, a in one {
+        b = one[(i + 1) % one.size]
+        for j, c in other {
+          if r == s and (j >= i - 1 or (j == 0 and i == one.size - 1)) { continue }
+          if segments_meet(a, b, c, other[(j + 1) % other.size]) { return true }
+        }
+      }
+    }
+  }
+
+  false
+}
