@@ -1,0 +1,118 @@
+// The finished polygon. Only this module can make one, and it checks every one that it makes.
+import ./contact { has_no_contact }
+import ./geometry { Point }
+import ./rings { is_inside, shoelace }
+
+// One closed line of a polygon. Its figures describe it as a shape of its own, even if it's a hole.
+pub type Outline {
+  // The last point is joined to the first, which isn't repeated.
+  pub readonly points: List<Point>,
+
+  // The area is a multiple of one half, so twice the area is a whole number.
+  pub readonly twice_area: i128,
+
+  // How many corners are wider than 180 degrees, measured inside this outline.
+  pub readonly inward_corners: Size,
+}
+  claim @points.size >= 3 and never_doubles_back(@points)
+  claim @twice_area > 0 and @twice_area == shoelace(@points).abs()
+  claim @inward_corners == turns_against_travel(@points)
+
+// With y pointing up, the outline runs counterclockwise and the holes run clockwise, so the solid
+// part is always on the left.
+pub type Polygon {
+  pub readonly outline: Outline,
+  pub readonly holes: List<Outline>,
+
+  // Twice the area of the solid part.
+  pub readonly twice_area: i128,
+}
+  claim has_no_contact(rings_of(@outline, @holes))
+  claim shoelace(@outline.points) > 0 and every hole in @holes { shoelace(hole.points) < 0 }
+  claim holes_are_placed(@outline, @holes)
+  claim @twice_area == @outline.twice_area - @holes.sum(hole => hole.twice_area)
+
+// Returns none unless the rings make a valid polygon, and run the right way round.
+pub fn assemble(take outer: List<Point>, take inner: List<List<Point>>) -> Polygon? {
+  claim if result is some(made) {
+    made.outline.points == old outer
+      and made.holes.size == (old inner).size
+      and every i, hole in made.holes { hole.points == (old inner)[i] }
+  }
+
+  if rings.twice_signed_area(outer) < 0 { return none }
+  if inner.any(ring => rings.twice_signed_area(ring) > 0) { return none }
+  outline = try measure(outer)
+  var holes = List<Outline>()
+  for ring in take inner { holes.push(try measure(ring)) }
+
+  if not contact.is_free_of_contact(rings_of(outline, holes)) { return none }
+  if not are_holes_placed(outline, holes) { return none }
+  twice_area = outline.twice_area - holes.sum(hole => hole.twice_area)
+  Polygon { outline, holes, twice_area }
+}
+
+// Returns none if the ring has no area, repeats a point or doubles back along an edge.
+fn measure(take points: List<Point>) -> Outline? {
+  claim if result is some(outline) { outline.points == old points }
+
+  signed = rings.twice_signed_area(points)
+  if points.size < 3 or signed == 0 { return none }
+  if rings.count_corners(points, corner => corner.bend() == 0 and corner.advance() <= 0) > 0 {
+    return none
+  }
+
+  if signed > 0 {
+    inward_corners = rings.count_corners(points, corner => corner.bend() < 0)
+    Outline { points, twice_area: signed, inward_corners }
+  } else {
+    inward_corners = rings.count_corners(points, corner => corner.bend() > 0)
+    Outline { points, twice_area: -signed, inward_corners }
+  }
+}
+
+fn rings_of(outline: Outline, holes: [Outline]) -> List<List<Point>> {
+  claim result.size == holes.size + 1 and result[0] == outline.points
+  claim every i, hole in holes { result[i + 1] == hole.points }
+
+  var all_rings = holes.map(hole => hole.points)
+  all_rings.insert(0, outline.points)
+  all_rings
+}
+
+// No edges meet, so a whole hole is on the same side of another ring as its first point is.
+fn are_holes_placed(outline: Outline, holes: [Outline]) -> Bool {
+  claim if result { holes_are_placed(outline, holes) }
+
+  for i, hole in holes {
+    if not rings.encloses(outline.points, hole.points[0]) { return false }
+    for j, other in holes {
+      if i != j and rings.encloses(other.points, hole.points[0]) { return false }
+    }
+  }
+
+  true
+}
+
+spec fn holes_are_placed(outline: Outline, holes: [Outline]) -> Bool {
+  every i, hole in holes {
+    is_inside(hole.points[0], outline.points)
+      and every j, other in holes { i == j or not is_inside(hole.points[0], other.points) }
+  }
+}
+
+// Neighboring edges share their corner and nothing else, and no edge has zero length.
+spec fn never_doubles_back(ring: [Point]) -> Bool {
+  every i in 0..ring.size {
+    rings.corner(ring, i).bend() != 0 or rings.corner(ring, i).advance() > 0
+  }
+}
+
+// An inward corner turns right in a counterclockwise ring, and left in a clockwise one.
+spec fn turns_against_travel(ring: [Point]) -> Int {
+  if shoelace(ring) > 0 {
+    range_list(0, ring.size).count(i => rings.corner(ring, i).bend() < 0)
+  } else {
+    range_list(0, ring.size).count(i => rings.corner(ring, i).bend() > 0)
+  }
+}
