@@ -22,6 +22,8 @@ pub fn Bounds.sized(width: Coordinate, height: Coordinate) -> Bounds {
 pub fn Bounds.width(self) -> Int { @max_x - @min_x }
 pub fn Bounds.height(self) -> Int { @max_y - @min_y }
 
+pub fn Bounds.point_count(self) -> i128 { i128(@width() + 1) * i128(@height() + 1) }
+
 pub fn Bounds.contains(self, point: Point) -> Bool {
   @min_x <= point.x <= @max_x and @min_y <= point.y <= @max_y
 }

@@ -1,0 +1,83 @@
+// What a caller can ask for, and which requests can be seen to be impossible without trying.
+import ./geometry { Bounds, Point }
+import ./rings
+
+pub type Kind = convex
+
+// Describes one outline.
+pub data Shape { kind: Kind, vertices: Int }
+
+pub type Attempts = Int where it >= 1
+
+pub data Request {
+  outline: Shape,
+
+  // Every vertex is in this box, or on its border.
+  bounds: Bounds,
+
+  // How many times to start afresh before giving up.
+  attempts: Attempts = 100,
+}
+
+pub table Reason  | explanation: Str {
+  too_few_corners | "it has too few corners"
+  box_too_small   | "the box is too small for it"
+}
+
+// No polygon can meet the request, so more attempts won't help.
+pub data Impossible { reason: Reason }
+
+Impossible is Shown {
+  fn text(self) -> Text { "the outline is impossible: {@reason.explanation}" }
+}
+
+// No polygon was found, though one may exist.
+pub data OutOfAttempts { attempts: Attempts }
+
+OutOfAttempts is Shown {
+  fn text(self) -> Text { "gave up after {@attempts.with_noun("attempt", "attempts")}" }
+}
+
+pub fn refuse_if_impossible(request: Request) {
+  if refusal(request.outline, request.bounds) is some(reason) { fail Impossible { reason } }
+}
+
+// Returns a reason only if the shape is certain not to exist in the box.
+pub fn refusal(shape: Shape, bounds: Bounds) -> Reason? {
+  if shape.vertices < 3 { return :too_few_corners }
+  if bounds.width() == 0 or bounds.height() == 0 { return :box_too_small }
+  if shape.vertices > bounds.point_count() { return :box_too_small }
+  if shape.kind == :convex and not may_hold_convex(bounds, shape.vertices) { return :box_too_small }
+  none
+}
+
+// A convex ring has at most two corners in each row and column. Its edges all point different ways,
+// and their steps along the axes add up to no more than the box's perimeter.
+fn may_hold_convex(bounds: Bounds, corners: Int) -> Bool {
+  if corners > 2 * (min(bounds.width(), bounds.height()) + 1) { return false }
+
+  var left = corners, room = 2 * (bounds.width() + bounds.height()), length = 0
+  while left > 0 and room >= 0 {
+    length += 1
+    var directions = 0
+    for x in 0..length {
+      if x.gcd(length) == 1 { directions += 4 }
+    }
+
+    room -= min(left, directions) * length
+    left -= directions
+  }
+
+  room >= 0
+}
+
+// Says whether a valid ring, taken counterclockwise, is what was asked for.
+pub fn is_as_asked(shape: Shape, ring: [Point], bounds: Bounds) -> Bool {
+  claim if result {
+    ring.size == shape.vertices and every point in ring { bounds.contains(point) }
+  }
+
+  ring.size == shape.vertices
+    and ring.all(point => bounds.contains(point))
+    and rings.count_corners(ring, corner => corner.bend() <= 0) == 0
+}

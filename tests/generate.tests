@@ -1,0 +1,90 @@
+import polygons { Bounds, Impossible, Kind, OutOfAttempts, Polygon, Request, Shape, generate }
+import ./judge
+
+fn plain_request(kind: Kind, vertices: Int, width: Int, height: Int) -> Request {
+  Request { outline: Shape { kind, vertices }, bounds: Bounds.sized(width, height) }
+}
+
+fn expect_met(request: Request, seed: Int) {
+  expect judge.fault(request, generate(request, seed)) == none
+}
+
+type Pairs = Int where 2 <= it <= 20
+
+test "a roomy request is met" (kind: Kind, pairs: Pairs, seed: Int) {
+  expect_met(plain_request(kind, 2 * pairs, 300, 200), seed)
+}
+
+test "the box can be the whole grid, or in a corner of it" (kind: Kind, pairs: Pairs, seed: Int) {
+  low = -2_147_483_648
+  high = 2_147_483_647
+  for bounds in [
+    Bounds { min_x: low, min_y: low, max_x: high, max_y: high },
+    Bounds { min_x: high - 60, min_y: low, max_x: high, max_y: low + 60 },
+    Bounds { min_x: low, min_y: high - 60, max_x: high, max_y: high },
+  ] {
+    expect_met(Request { outline: Shape { kind, vertices: 2 * pairs }, bounds }, seed)
+  }
+}
+
+type Side = Int where 0 <= it <= 7
+type Count = Int where -1 <= it <= 30
+
+test "a cramped request is met in full, or fails" (
+  kind: Kind,
+  vertices: Count,
+  width: Side,
+  height: Side,
+  seed: Int,
+) {
+  request = Request { ..plain_request(kind, vertices, width, height), attempts: 5 }
+  polygon = generate(request, seed) catch _ { return }
+  expect judge.fault(request, polygon) == none
+}
+
+test "a seed repeats its polygon, and other seeds give others" {
+  request = plain_request(each(Kind.all), 10, 100, 100)
+  expect generate(request, 7).outline.points == generate(request, 7).outline.points
+  expect Set.of(List.filled_by(50, seed => generate(request, seed).outline.points)).size == 50
+}
+
+test "an impossible request says why" {
+  kind = each(Kind.all)
+  for vertices in [Int.min_value(), 0, 2] {
+    expect generate(plain_request(kind, vertices, 9, 9), 1) fails Impossible {
+      reason: :too_few_corners,
+      ..,
+    }
+  }
+
+  expect generate(plain_request(kind, 4, 9, 0), 1) fails Impossible { reason: :box_too_small, .. }
+  expect generate(plain_request(kind, 102, 9, 9), 1) fails Impossible { reason: :box_too_small, .. }
+}
+
+test "a convex polygon needs room for all of its directions" {
+  expect_met(plain_request(:convex, 16, 9, 9), 1)
+  expect generate(plain_request(:convex, 17, 9, 9), 1) fails Impossible {
+    reason: :box_too_small,
+    ..,
+  }
+
+  expect generate(plain_request(:convex, 7, 1000, 2), 1) fails Impossible {
+    reason: :box_too_small,
+    ..,
+  }
+}
+
+test "a request that uses up its budget says so, and a larger budget can meet it" {
+  request = plain_request(:convex, 48, 49, 49)
+  var given_up = 0
+  for seed in 0..40 {
+    expect_met(request, seed)
+    _ = generate(Request { ..request, attempts: 1 }, seed) catch OutOfAttempts(problem) {
+      expect problem.attempts == 1
+      given_up += 1
+      continue
+    }
+  }
+
+  expect 0 < given_up < 40
+}

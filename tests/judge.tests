@@ -1,0 +1,53 @@
+// Judges a polygon against its request, in the words of the specification. It uses only the plain
+// versions of the rules.
+import polygons { Bounds, Outline, Point, Polygon, Request, Shape }
+import ./plain
+
+// Returns what's wrong with the polygon, or none.
+pub fn fault(request: Request, polygon: Polygon) -> Text? {
+  outer = polygon.outline.points
+  if outline_fault(request.outline, request.bounds, polygon.outline, outer) is some(found) {
+    return found
+  }
+
+  if plain.has_contact([outer]) { return "edges meet" }
+  if polygon.twice_area != plain.twice_area(outer) { return "the total area is wrong" }
+  none
+}
+
+// `ring` is the outline's points, in what should be counterclockwise order.
+fn outline_fault(shape: Shape, bounds: Bounds, outline: Outline, ring: [Point]) -> Text? {
+  if ring.size != shape.vertices { return "it has {ring.size} vertices" }
+  if Set.of(ring).size != ring.size { return "a vertex is repeated" }
+  if outline.twice_area <= 0 or outline.twice_area != plain.twice_area(ring) {
+    return "the area is wrong"
+  }
+
+  var inward = 0, straight = 0
+  for i, at in ring {
+    if not (bounds.min_x <= at.x <= bounds.max_x and bounds.min_y <= at.y <= bounds.max_y) {
+      return "a vertex is outside the box"
+    }
+
+    before = ring[(i + ring.size - 1) % ring.size]
+    after = ring[(i + 1) % ring.size]
+    if plain.lies_on(before, at, after) or plain.lies_on(after, before, at) {
+      return "it doubles back"
+    }
+
+    if plain.cross(at, before, after) > 0 { inward += 1 }
+    if plain.lies_on(at, before, after) { straight += 1 }
+  }
+
+  if outline.inward_corners != inward { return "the count of inward corners is wrong" }
+  if straight != 0 { return "it has {straight} collinear corners" }
+  if not is_of_kind(shape, ring) { return "it isn't {shape.kind.name}" }
+  none
+}
+
+fn is_of_kind(shape: Shape, ring: [Point]) -> Bool {
+  edges = List.filled_by(ring.size, i => (ring[i], ring[(i + 1) % ring.size]))
+  match shape.kind {
+    :convex => edges.all(((a, b)) => ring.all(point => plain.cross(a, b, point) >= 0))
+  }
+}
