@@ -10,7 +10,7 @@ import random
 import ./core/geometry
 import ./core/polygon
 import ./core/request as asked
-import ./draw/convex
+import ./draw/shapes
 
 pub type Coordinate = geometry.Coordinate
 pub type Point = geometry.Point
@@ -40,11 +40,13 @@ pub fn generate(request: Request, seed: Int) -> Polygon fails Impossible | OutOf
 
   var rng = random.new(seed)
   for _ in 0..request.attempts {
-    ring = convex.draw(request.outline.vertices, request.bounds, edit rng) else continue
+    outer = shapes.draw(request.outline, request.bounds, edit rng) else continue
 
     // A bad drawing would be a bug, which another attempt would only hide.
-    made = polygon.assemble(ring, []) else panic("an invalid polygon was drawn")
-    if not asked.is_as_asked(request.outline, made.outline.points, request.bounds) {
+    made = polygon.assemble(outer, []) else panic("an invalid polygon was drawn")
+    if not asked.is_as_asked(
+      request.outline, made.outline.points, made.outline.center, request.bounds,
+    ) {
       panic("a polygon was drawn that doesn't meet the request")
     }
 

@@ -3,6 +3,9 @@ import ./contact { has_no_contact }
 import ./geometry { Point }
 import ./rings { is_inside, shoelace }
 
+// A ring that hasn't been checked yet. A star has a center.
+pub data Drawing { points: List<Point>, center: Point? = none }
+
 // One closed line of a polygon. Its figures describe it as a shape of its own, even if it's a hole.
 pub type Outline {
   // The last point is joined to the first, which isn't repeated.
@@ -13,6 +16,9 @@ pub type Outline {
 
   // How many corners are wider than 180 degrees, measured inside this outline.
   pub readonly inward_corners: Size,
+
+  // For a star, a point strictly inside it, from which all of this outline can be seen.
+  pub readonly center: Point?,
 }
   claim @points.size >= 3 and never_doubles_back(@points)
   claim @twice_area > 0 and @twice_area == shoelace(@points).abs()
@@ -33,18 +39,18 @@ pub type Polygon {
   claim @twice_area == @outline.twice_area - @holes.sum(hole => hole.twice_area)
 
 // Returns none unless the rings make a valid polygon, and run the right way round.
-pub fn assemble(take outer: List<Point>, take inner: List<List<Point>>) -> Polygon? {
+pub fn assemble(take outer: Drawing, take inner: List<Drawing>) -> Polygon? {
   claim if result is some(made) {
-    made.outline.points == old outer
+    made.outline.points == (old outer).points
       and made.holes.size == (old inner).size
-      and every i, hole in made.holes { hole.points == (old inner)[i] }
+      and every i, hole in made.holes { hole.points == (old inner)[i].points }
   }
 
-  if rings.twice_signed_area(outer) < 0 { return none }
-  if inner.any(ring => rings.twice_signed_area(ring) > 0) { return none }
+  if rings.twice_signed_area(outer.points) < 0 { return none }
+  if inner.any(hole => rings.twice_signed_area(hole.points) > 0) { return none }
   outline = try measure(outer)
   var holes = List<Outline>()
-  for ring in take inner { holes.push(try measure(ring)) }
+  for hole in take inner { holes.push(try measure(hole)) }
 
   if not contact.is_free_of_contact(rings_of(outline, holes)) { return none }
   if not are_holes_placed(outline, holes) { return none }
@@ -53,9 +59,10 @@ pub fn assemble(take outer: List<Point>, take inner: List<List<Point>>) -> Polyg
 }
 
 // Returns none if the ring has no area, repeats a point or doubles back along an edge.
-fn measure(take points: List<Point>) -> Outline? {
-  claim if result is some(outline) { outline.points == old points }
+fn measure(take drawing: Drawing) -> Outline? {
+  claim if result is some(outline) { outline.points == (old drawing).points }
 
+  Drawing { points, center } = take drawing
   signed = rings.twice_signed_area(points)
   if points.size < 3 or signed == 0 { return none }
   if rings.count_corners(points, corner => corner.bend() == 0 and corner.advance() <= 0) > 0 {
@@ -64,10 +71,10 @@ fn measure(take points: List<Point>) -> Outline? {
 
   if signed > 0 {
     inward_corners = rings.count_corners(points, corner => corner.bend() < 0)
-    Outline { points, twice_area: signed, inward_corners }
+    Outline { points, twice_area: signed, inward_corners, center }
   } else {
     inward_corners = rings.count_corners(points, corner => corner.bend() > 0)
-    Outline { points, twice_area: -signed, inward_corners }
+    Outline { points, twice_area: -signed, inward_corners, center }
   }
 }
 

@@ -1,8 +1,10 @@
 // What a caller can ask for, and which requests can be seen to be impossible without trying.
-import ./geometry { Bounds, Point }
+import ./geometry { Bounds, Point, turn }
 import ./rings
 
-pub type Kind = convex
+pub type Kind =
+  | convex  // It has no inward corner.
+  | star    // All of it can be seen from a grid point that's strictly inside it.
 
 // Describes one outline.
 pub data Shape { kind: Kind, vertices: Int }
@@ -47,7 +49,11 @@ pub fn refusal(shape: Shape, bounds: Bounds) -> Reason? {
   if shape.vertices < 3 { return :too_few_corners }
   if bounds.width() == 0 or bounds.height() == 0 { return :box_too_small }
   if shape.vertices > bounds.point_count() { return :box_too_small }
-  if shape.kind == :convex and not may_hold_convex(bounds, shape.vertices) { return :box_too_small }
+  match shape.kind {
+    :convex => if not may_hold_convex(bounds, shape.vertices) { return :box_too_small }
+    :star => if bounds.width() < 2 or bounds.height() < 2 { return :box_too_small }
+  }
+
   none
 }
 
@@ -72,12 +78,21 @@ fn may_hold_convex(bounds: Bounds, corners: Int) -> Bool {
 }
 
 // Says whether a valid ring, taken counterclockwise, is what was asked for.
-pub fn is_as_asked(shape: Shape, ring: [Point], bounds: Bounds) -> Bool {
+pub fn is_as_asked(shape: Shape, ring: [Point], center: Point?, bounds: Bounds) -> Bool {
   claim if result {
     ring.size == shape.vertices and every point in ring { bounds.contains(point) }
   }
 
   ring.size == shape.vertices
     and ring.all(point => bounds.contains(point))
-    and rings.count_corners(ring, corner => corner.bend() <= 0) == 0
+    and rings.count_corners(ring, corner => corner.is_straight()) == 0
+    and is_of_kind(shape.kind, ring, center)
+}
+
+fn is_of_kind(kind: Kind, ring: [Point], center: Point?) -> Bool {
+  match kind {
+    :convex => rings.count_corners(ring, corner => corner.bend() < 0) == 0
+    :star => center is some(point)
+      and rings.count_corners(ring, corner => turn(corner.at, corner.after, point) <= 0) == 0
+  }
 }

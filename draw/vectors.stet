@@ -10,6 +10,12 @@ pub fn Vector.is_zero(self) -> Bool { @x == 0 and @y == 0 }
 // Returns how many equal steps between grid points make up this vector.
 pub fn Vector.grid_steps(self) -> Int { @x.abs().gcd(@y.abs()) }
 
+// Returns the shortest vector that points the same way. This one may not be zero.
+pub fn Vector.direction(self) -> Vector {
+  steps = @grid_steps()
+  Vector { x: @x / steps, y: @y / steps }
+}
+
 pub fn Vector.cross(self, other: Vector) -> i128 {
   i128(@x) * i128(other.y) - i128(@y) * i128(other.x)
 }

@@ -88,3 +88,15 @@ test "a request that uses up its budget says so, and a larger budget can meet it
 
   expect 0 < given_up < 40
 }
+
+test "a star needs room for its center" (seed: Int) {
+  expect_met(plain_request(:star, 3, 2, 2), seed)
+  expect generate(plain_request(:star, 3, 9, 1), seed) fails Impossible {
+    reason: :box_too_small,
+    ..,
+  }
+}
+
+test "a star can use a quarter of the box's points" {
+  expect_met(plain_request(:star, 100, 19, 19), each(0..5))
+}

@@ -41,13 +41,27 @@ fn outline_fault(shape: Shape, bounds: Bounds, outline: Outline, ring: [Point]) 
 
   if outline.inward_corners != inward { return "the count of inward corners is wrong" }
   if straight != 0 { return "it has {straight} collinear corners" }
-  if not is_of_kind(shape, ring) { return "it isn't {shape.kind.name}" }
+  if not is_of_kind(shape, ring, outline.center) { return "it isn't {shape.kind.name}" }
   none
 }
 
-fn is_of_kind(shape: Shape, ring: [Point]) -> Bool {
+fn is_of_kind(shape: Shape, ring: [Point], center: Point?) -> Bool {
   edges = List.filled_by(ring.size, i => (ring[i], ring[(i + 1) % ring.size]))
   match shape.kind {
     :convex => edges.all(((a, b)) => ring.all(point => plain.cross(a, b, point) >= 0))
+    :star => center is some(point) and sees_every_vertex(point, ring)
   }
+}
+
+// The line of sight to each vertex starts inside, and meets no edge but the vertex's own two.
+fn sees_every_vertex(center: Point, ring: [Point]) -> Bool {
+  for i, a in ring {
+    b = ring[(i + 1) % ring.size]
+    if plain.lies_on(center, a, b) { return false }
+    if ring.any(point => point != a and point != b and plain.segments_meet(center, point, a, b)) {
+      return false
+    }
+  }
+
+  plain.is_inside(center, ring)
 }
