@@ -1,0 +1,39 @@
+import ../core/geometry { Point, Segment }
+
+type Small = Int where -10 <= it <= 10
+type Corners = (Small, Small, Small, Small)
+
+fn box_of(corners: Corners) -> Bounds {
+  (x, y, other_x, other_y) = corners
+  Segment { from: Point { x, y }, to: Point { x: other_x, y: other_y } }.bounds()
+}
+
+test "a search tries each overlapping item once, and none that was removed" (
+  items: List<(Corners, Bool)>,
+  asked: Corners,
+) {
+  boxes = items.map(item => box_of(item.0))
+  var index = BoxIndex<Int>.new(box_of((-10, -10, 10, 10)), boxes.size + 100, boxes)
+  for id, box in boxes { index.add(box, id) }
+  for id, (_, is_removed) in items {
+    if is_removed { index.remove(boxes[id], id) }
+  }
+
+  var tried = List<Int>()
+  found = index.find(box_of(asked), id => {
+    tried.push(id)
+    false
+  })
+
+  expected = List
+    .filled_by(items.size, id => id)
+    .filter(id => not items[id].1 and boxes[id].overlaps(box_of(asked)))
+  expect found is none and tried.sorted() == expected
+  for id in expected { expect index.find(box_of(asked), other => other == id) == id }
+}
+
+test "large boxes get large cells, so memory stays in proportion" {
+  area = Bounds.sized(1_000_000, 1_000_000)
+  expect BoxIndex<Int>.new(area, 1000, List.filled(1000, area)).cells.size <= cells_per_item
+  expect BoxIndex<Int>.new(Bounds.sized(2_000_000_000, 1), 1000, []).cells.size <= 1000
+}
