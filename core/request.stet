@@ -3,8 +3,9 @@ import ./geometry { Bounds, Point, turn }
 import ./rings
 
 pub type Kind =
-  | convex  // It has no inward corner.
-  | star    // All of it can be seen from a grid point that's strictly inside it.
+  | convex   // It has no inward corner.
+  | star     // All of it can be seen from a grid point that's strictly inside it.
+  | general  // It's any simple polygon.
 
 // Describes one outline.
 pub data Shape { kind: Kind, vertices: Int }
@@ -52,6 +53,7 @@ pub fn refusal(shape: Shape, bounds: Bounds) -> Reason? {
   match shape.kind {
     :convex => if not may_hold_convex(bounds, shape.vertices) { return :box_too_small }
     :star => if bounds.width() < 2 or bounds.height() < 2 { return :box_too_small }
+    :general => {}
   }
 
   none
@@ -94,5 +96,6 @@ fn is_of_kind(kind: Kind, ring: [Point], center: Point?) -> Bool {
     :convex => rings.count_corners(ring, corner => corner.bend() < 0) == 0
     :star => center is some(point)
       and rings.count_corners(ring, corner => turn(corner.at, corner.after, point) <= 0) == 0
+    :general => true
   }
 }

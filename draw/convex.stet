@@ -73,7 +73,7 @@ fn short_edges(corners: Size, bounds: Bounds, edit rng: Rng) -> List<Vector> {
     if vector.x.abs() > room_x or vector.y > room_y { continue }
     room_x -= vector.x.abs()
     room_y -= vector.y
-    edges.extend([vector, Vector { x: -vector.x, y: -vector.y }])
+    edges.extend([vector, vector.opposite()])
   }
 
   edges

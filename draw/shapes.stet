@@ -4,6 +4,7 @@ import ../core/geometry { Bounds }
 import ../core/polygon { Drawing }
 import ../core/request { Shape }
 import ./convex
+import ./general
 import ./star
 
 // Returns a counterclockwise drawing, or none if this try didn't find one.
@@ -13,6 +14,7 @@ pub fn draw(shape: Shape, bounds: Bounds, edit rng: Rng) -> Drawing? {
   Drawing { points, center } = match shape.kind {
     :convex => Drawing { points: try convex.draw(shape.vertices, bounds, edit rng) }
     :star => try star.draw(shape.vertices, bounds, edit rng)
+    :general => Drawing { points: try general.draw(shape.vertices, bounds, edit rng) }
   }
 
   // Any vertex may come first, so that code under test can't rely on where a ring starts.

@@ -3,6 +3,7 @@ import random { Rng }
 import ../core/geometry { Bounds, Point, turn }
 import ../core/polygon { Drawing }
 import ../core/rings
+import ./scatter
 import ./vectors { Vector }
 
 // How many times to replace the points that turned out to be unusable.
@@ -27,7 +28,7 @@ pub fn draw(corners: Size, bounds: Bounds, edit rng: Rng) -> Drawing? {
     var directions = Set.of(ring.map(point => vectors.between(center, point).direction()))
     for _ in 0..4 * corners {
       if ring.size == corners { break }
-      point = random_point(bounds, edit rng)
+      point = scatter.random_point(bounds, edit rng)
       ray = vectors.between(center, point)
       if ray.is_zero() or is_in_core(ray, core, bounds) or directions.has(ray.direction()) {
         continue
@@ -52,10 +53,6 @@ pub fn draw(corners: Size, bounds: Bounds, edit rng: Rng) -> Drawing? {
 fn near_middle(low: Int, high: Int, edit rng: Rng) -> Int {
   margin = max(1, (high - low) * 3 / 8)
   rng.between(low + margin, high - margin)
-}
-
-fn random_point(bounds: Bounds, edit rng: Rng) -> Point {
-  Point { x: rng.between(bounds.min_x, bounds.max_x), y: rng.between(bounds.min_y, bounds.max_y) }
 }
 
 // The core is an ellipse, whose size is a share of the box's.

@@ -7,6 +7,8 @@ pub fn between(from: Point, to: Point) -> Vector { Vector { x: to.x - from.x, y:
 
 pub fn Vector.is_zero(self) -> Bool { @x == 0 and @y == 0 }
 
+pub fn Vector.opposite(self) -> Vector { Vector { x: -@x, y: -@y } }
+
 // Returns how many equal steps between grid points make up this vector.
 pub fn Vector.grid_steps(self) -> Int { @x.abs().gcd(@y.abs()) }
 

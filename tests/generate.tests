@@ -100,3 +100,12 @@ test "a star needs room for its center" (seed: Int) {
 test "a star can use a quarter of the box's points" {
   expect_met(plain_request(:star, 100, 19, 19), each(0..5))
 }
+
+test "a general polygon can use a third of the box's points" {
+  expect_met(plain_request(:general, 300, 29, 29), each(0..3))
+}
+
+test "a general polygon can be drawn in a thin box" {
+  expect_met(plain_request(:general, 200, 5000, 3), each(0..3))
+  expect_met(plain_request(:general, 200, 3, 5000), 1)
+}
