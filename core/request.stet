@@ -3,9 +3,10 @@ import ./geometry { Bounds, Point, turn }
 import ./rings
 
 pub type Kind =
-  | convex   // It has no inward corner.
-  | star     // All of it can be seen from a grid point that's strictly inside it.
-  | general  // It's any simple polygon.
+  | convex        // It has no inward corner.
+  | star          // All of it can be seen from a grid point that's strictly inside it.
+  | right_angled  // Every edge is level or upright.
+  | general       // It's any simple polygon.
 
 // Describes one outline.
 pub data Shape { kind: Kind, vertices: Int }
@@ -24,6 +25,7 @@ pub data Request {
 
 pub table Reason  | explanation: Str {
   too_few_corners | "it has too few corners"
+  odd_corners     | "a right-angled outline needs an even number of corners"
   box_too_small   | "the box is too small for it"
 }
 
@@ -48,11 +50,15 @@ pub fn refuse_if_impossible(request: Request) {
 // Returns a reason only if the shape is certain not to exist in the box.
 pub fn refusal(shape: Shape, bounds: Bounds) -> Reason? {
   if shape.vertices < 3 { return :too_few_corners }
+  if shape.kind == :right_angled and shape.vertices % 2 == 1 { return :odd_corners }
   if bounds.width() == 0 or bounds.height() == 0 { return :box_too_small }
   if shape.vertices > bounds.point_count() { return :box_too_small }
   match shape.kind {
     :convex => if not may_hold_convex(bounds, shape.vertices) { return :box_too_small }
     :star => if bounds.width() < 2 or bounds.height() < 2 { return :box_too_small }
+    :right_angled => if shape.vertices > 4 and min(bounds.width(), bounds.height()) < 2 {
+      return :box_too_small
+    }
     :general => {}
   }
 
@@ -96,6 +102,10 @@ fn is_of_kind(kind: Kind, ring: [Point], center: Point?) -> Bool {
     :convex => rings.count_corners(ring, corner => corner.bend() < 0) == 0
     :star => center is some(point)
       and rings.count_corners(ring, corner => turn(corner.at, corner.after, point) <= 0) == 0
+    :right_angled => rings.count_corners(
+      ring,
+      corner => corner.at.x != corner.after.x and corner.at.y != corner.after.y,
+    ) == 0
     :general => true
   }
 }

@@ -5,6 +5,7 @@ import ../core/polygon { Drawing }
 import ../core/request { Shape }
 import ./convex
 import ./general
+import ./right_angled
 import ./star
 
 // Returns a counterclockwise drawing, or none if this try didn't find one.
@@ -14,6 +15,7 @@ pub fn draw(shape: Shape, bounds: Bounds, edit rng: Rng) -> Drawing? {
   Drawing { points, center } = match shape.kind {
     :convex => Drawing { points: try convex.draw(shape.vertices, bounds, edit rng) }
     :star => try star.draw(shape.vertices, bounds, edit rng)
+    :right_angled => Drawing { points: try right_angled.draw(shape.vertices, bounds, edit rng) }
     :general => Drawing { points: try general.draw(shape.vertices, bounds, edit rng) }
   }
 

@@ -109,3 +109,31 @@ test "a general polygon can be drawn in a thin box" {
   expect_met(plain_request(:general, 200, 5000, 3), each(0..3))
   expect_met(plain_request(:general, 200, 3, 5000), 1)
 }
+
+test "a right-angled polygon has an even number of corners" {
+  expect generate(plain_request(:right_angled, each(3, 7), 9, 9), 1) fails Impossible {
+    reason: :odd_corners,
+    ..,
+  }
+}
+
+test "a right-angled polygon has four more outward corners than inward ones" (
+  pairs: Pairs,
+  seed: Int,
+) {
+  polygon = generate(plain_request(:right_angled, 2 * pairs, 50, 50), seed)
+  expect polygon.outline.inward_corners == pairs - 2
+}
+
+test "a right-angled polygon can be drawn in a crowded or thin box" {
+  (vertices, width, height) =
+    each((4, 1, 1), (6, 2, 2), (12, 3, 3), (400, 29, 29), (200, 5000, 2), (200, 2, 5000))
+  expect_met(plain_request(:right_angled, vertices, width, height), each(0..3))
+}
+
+test "a strip that's one step wide has no room for a notch" {
+  expect generate(plain_request(:right_angled, 6, 99, 1), 1) fails Impossible {
+    reason: :box_too_small,
+    ..,
+  }
+}

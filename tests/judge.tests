@@ -50,6 +50,7 @@ fn is_of_kind(shape: Shape, ring: [Point], center: Point?) -> Bool {
   match shape.kind {
     :convex => edges.all(((a, b)) => ring.all(point => plain.cross(a, b, point) >= 0))
     :star => center is some(point) and sees_every_vertex(point, ring)
+    :right_angled => edges.all(((a, b)) => a.x == b.x or a.y == b.y)
     :general => true
   }
 }
