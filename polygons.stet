@@ -10,6 +10,7 @@ import random
 import ./core/geometry
 import ./core/polygon
 import ./core/request as asked
+import ./draw/holes
 import ./draw/shapes
 
 pub type Coordinate = geometry.Coordinate
@@ -25,33 +26,41 @@ pub type Polygon = polygon.Polygon
 pub type Outline = polygon.Outline
 
 pub type Impossible = asked.Impossible
+pub type Part = asked.Part
 pub type Reason = asked.Reason
 pub type OutOfAttempts = asked.OutOfAttempts
 
 // Returns a polygon that meets the request in full, or fails with Impossible or OutOfAttempts. The
 // same request and seed give the same result.
 pub fn generate(request: Request, seed: Int) -> Polygon fails Impossible | OutOfAttempts {
-  claim if succeeds { result.outline.points.size == request.outline.vertices }
-  claim if succeeds {
-    every point in result.outline.points { request.bounds.contains(point) }
-  }
+  claim if succeeds { asked.has_counts_and_bounds(request, result) }
 
   asked.refuse_if_impossible(request)
 
-  var rng = random.new(seed)
+  var rng = random.new(seed), stuck_on = Part.outline
   for _ in 0..request.attempts {
-    outer = shapes.draw(request.outline, request.bounds, edit rng) else continue
-
-    // A bad drawing would be a bug, which another attempt would only hide.
-    made = polygon.assemble(outer, []) else panic("an invalid polygon was drawn")
-    if not asked.is_as_asked(
-      request.outline, made.outline.points, made.outline.center, request.bounds,
-    ) {
-      panic("a polygon was drawn that doesn't meet the request")
+    made = attempt(request, edit rng) catch Stuck(stuck) {
+      stuck_on = stuck.part
+      continue
     }
 
     return made
   }
 
-  fail OutOfAttempts { attempts: request.attempts }
+  fail OutOfAttempts { part: stuck_on, attempts: request.attempts }
+}
+
+type Stuck { part: Part }
+
+// Draws a new outline, and cuts the holes in it.
+fn attempt(request: Request, edit rng: random.Rng) -> Polygon {
+  outer = shapes.draw(request.outline, request.bounds, edit rng) else fail Stuck { part: :outline }
+  inner = holes.place(request.holes, outer.points, edit rng) catch no_room {
+    fail Stuck { part: :hole(no_room.hole) }
+  }
+
+  // A bad drawing would be a bug, which another attempt would only hide.
+  made = polygon.assemble(outer, inner) else panic("an invalid polygon was drawn")
+  if not asked.is_met(request, made) { panic("a polygon was drawn that doesn't meet the request") }
+  made
 }

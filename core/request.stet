@@ -1,5 +1,6 @@
 // What a caller can ask for, and which requests can be seen to be impossible without trying.
 import ./geometry { Bounds, Point, turn }
+import ./polygon { Polygon }
 import ./rings
 
 pub type Kind =
@@ -19,8 +20,23 @@ pub data Request {
   // Every vertex is in this box, or on its border.
   bounds: Bounds,
 
+  // The holes to cut. Each has its own vertex count, on top of the outline's.
+  holes: List<Shape> = [],
+
   // How many times to start afresh before giving up.
   attempts: Attempts = 100,
+}
+
+// One outline of a request. A hole is named by its index.
+pub type Part = outline | hole(Size)
+
+Part is Shown {
+  fn text(self) -> Text {
+    match self {
+      :outline => "the outline"
+      :hole(index) => "hole {index}"
+    }
+  }
 }
 
 pub table Reason  | explanation: Str {
@@ -30,21 +46,46 @@ pub table Reason  | explanation: Str {
 }
 
 // No polygon can meet the request, so more attempts won't help.
-pub data Impossible { reason: Reason }
+pub data Impossible { part: Part, reason: Reason }
 
 Impossible is Shown {
-  fn text(self) -> Text { "the outline is impossible: {@reason.explanation}" }
+  fn text(self) -> Text { "{@part} is impossible: {@reason.explanation}" }
 }
 
-// No polygon was found, though one may exist.
-pub data OutOfAttempts { attempts: Attempts }
+// No polygon was found, though one may exist. `part` is where the last attempt got stuck.
+pub data OutOfAttempts { part: Part, attempts: Attempts }
 
 OutOfAttempts is Shown {
-  fn text(self) -> Text { "gave up after {@attempts.with_noun("attempt", "attempts")}" }
+  fn text(self) -> Text {
+    "gave up on {@part} after {@attempts.with_noun("attempt", "attempts")}"
+  }
 }
 
 pub fn refuse_if_impossible(request: Request) {
-  if refusal(request.outline, request.bounds) is some(reason) { fail Impossible { reason } }
+  bounds = request.bounds
+  if refusal(request.outline, bounds) is some(reason) { fail Impossible { part: :outline, reason } }
+
+  // A hole can't reach the box's border, and no two vertices share a point.
+  interior = without_border(bounds)
+  var points_left = bounds.point_count() - request.outline.vertices
+  for index, hole in request.holes {
+    if refusal(hole, interior) is some(reason) { fail Impossible { part: :hole(index), reason } }
+    points_left -= hole.vertices
+    if points_left < 0 {
+      fail Impossible { part: :hole(index), reason: :box_too_small }
+    }
+  }
+}
+
+// A box that's too thin to have an inside becomes a single point, which holds no shape either.
+fn without_border(bounds: Bounds) -> Bounds {
+  if bounds.width() < 2 or bounds.height() < 2 { return Bounds.sized(0, 0) }
+  Bounds {
+    min_x: bounds.min_x + 1,
+    min_y: bounds.min_y + 1,
+    max_x: bounds.max_x - 1,
+    max_y: bounds.max_y - 1,
+  }
 }
 
 // Returns a reason only if the shape is certain not to exist in the box.
@@ -85,8 +126,33 @@ fn may_hold_convex(bounds: Bounds, corners: Int) -> Bool {
   room >= 0
 }
 
-// Says whether a valid ring, taken counterclockwise, is what was asked for.
-pub fn is_as_asked(shape: Shape, ring: [Point], center: Point?, bounds: Bounds) -> Bool {
+// Says whether a polygon is what was asked for.
+pub fn is_met(request: Request, made: Polygon) -> Bool {
+  claim if result { has_counts_and_bounds(request, made) }
+
+  if made.holes.size != request.holes.size { return false }
+  for index, hole in made.holes {
+    if not is_as_asked(request.holes[index], hole.points.reversed(), hole.center, request.bounds) {
+      return false
+    }
+  }
+
+  is_as_asked(request.outline, made.outline.points, made.outline.center, request.bounds)
+}
+
+// Every outline has the number of vertices that was asked for, and they're all in the box.
+pub spec fn has_counts_and_bounds(request: Request, made: Polygon) -> Bool {
+  made.outline.points.size == request.outline.vertices
+    and (every point in made.outline.points { request.bounds.contains(point) })
+    and made.holes.size == request.holes.size
+    and every index, hole in made.holes {
+      hole.points.size == request.holes[index].vertices
+        and every point in hole.points { request.bounds.contains(point) }
+    }
+}
+
+// The ring has to be valid, and counterclockwise.
+fn is_as_asked(shape: Shape, ring: [Point], center: Point?, bounds: Bounds) -> Bool {
   claim if result {
     ring.size == shape.vertices and every point in ring { bounds.contains(point) }
   }

@@ -75,6 +75,17 @@ pub fn BoxIndex.find(self, box: Bounds, matches: fn(T) -> Bool) -> T? {
   none
 }
 
+// Counts the matching items whose boxes overlap this one.
+pub fn BoxIndex.count(self, box: Bounds, matches: fn(T) -> Bool) -> Size {
+  var count = 0
+  _ = @find(box, item => {
+    if matches(item) { count += 1 }
+    false
+  })
+
+  count
+}
+
 fn Grid.span(self, box: Bounds) -> Span {
   Span {
     first_column: (box.min_x - @area.min_x) / @cell_size,

@@ -29,6 +29,7 @@ test "a search tries each overlapping item once, and none that was removed" (
     .filled_by(items.size, id => id)
     .filter(id => not items[id].1 and boxes[id].overlaps(box_of(asked)))
   expect found is none and tried.sorted() == expected
+  expect index.count(box_of(asked), id => id % 2 == 0) == expected.count(id => id % 2 == 0)
   for id in expected { expect index.find(box_of(asked), other => other == id) == id }
 }
 

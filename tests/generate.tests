@@ -1,12 +1,8 @@
 import polygons { Bounds, Impossible, Kind, OutOfAttempts, Polygon, Request, Shape, generate }
-import ./judge
+import ./judge { expect_met }
 
 fn plain_request(kind: Kind, vertices: Int, width: Int, height: Int) -> Request {
   Request { outline: Shape { kind, vertices }, bounds: Bounds.sized(width, height) }
-}
-
-fn expect_met(request: Request, seed: Int) {
-  expect judge.fault(request, generate(request, seed)) == none
 }
 
 type Pairs = Int where 2 <= it <= 20

@@ -3,6 +3,10 @@
 import polygons { Bounds, Outline, Point, Polygon, Request, Shape }
 import ./plain
 
+pub fn expect_met(request: Request, seed: Int) {
+  expect fault(request, polygons.generate(request, seed)) == none
+}
+
 // Returns what's wrong with the polygon, or none.
 pub fn fault(request: Request, polygon: Polygon) -> Text? {
   outer = polygon.outline.points
@@ -10,8 +14,30 @@ pub fn fault(request: Request, polygon: Polygon) -> Text? {
     return found
   }
 
-  if plain.has_contact([outer]) { return "edges meet" }
-  if polygon.twice_area != plain.twice_area(outer) { return "the total area is wrong" }
+  if polygon.holes.size != request.holes.size { return "it has {polygon.holes.size} holes" }
+
+  var rings: List<List<Point>> = [outer]
+  for i, hole in polygon.holes {
+    if outline_fault(request.holes[i], request.bounds, hole, hole.points.reversed())
+        is some(found) {
+      return "in hole {i}, {found}"
+    }
+
+    if not hole.points.all(point => plain.is_inside(point, outer)) { return "hole {i} is outside" }
+    for j, other in polygon.holes {
+      if i != j and hole.points.any(point => plain.is_inside(point, other.points)) {
+        return "hole {i} is in hole {j}"
+      }
+    }
+
+    rings.push(hole.points)
+  }
+
+  if plain.has_contact(rings) { return "edges meet" }
+  if polygon.twice_area != rings.sum(ring => plain.twice_area(ring)) {
+    return "the total area is wrong"
+  }
+
   none
 }
 

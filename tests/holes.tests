@@ -1,0 +1,93 @@
+import polygons { Bounds, Impossible, Kind, OutOfAttempts, Request, Shape, generate }
+import ./judge { expect_met }
+
+type Pairs = Int where 2 <= it <= 6
+type Sketch = (Kind, Pairs)
+type Sketches = List<Sketch> where it.size <= 5
+
+fn shape_of(sketch: Sketch) -> Shape { Shape { kind: sketch.0, vertices: 2 * sketch.1 } }
+
+fn holed(outline: Sketch, holes: [Sketch], bounds: Bounds) -> Request {
+  Request { outline: shape_of(outline), holes: holes.map(shape_of), bounds }
+}
+
+test "any kind of hole can be cut in any kind of shape" (
+  outline: Sketch,
+  holes: Sketches,
+  seed: Int,
+) {
+  expect_met(holed(outline, holes, Bounds { min_x: -200, min_y: 50, max_x: 100, max_y: 250 }), seed)
+}
+
+test "holes can be cut in a shape that spans the whole grid" (
+  outline: Sketch,
+  holes: Sketches,
+  seed: Int,
+) {
+  low = -2_147_483_648
+  high = 2_147_483_647
+  expect_met(
+    holed(outline, holes, Bounds { min_x: low, min_y: low, max_x: high, max_y: high }),
+    seed,
+  )
+}
+
+type Side = Int where 1 <= it <= 16
+
+test "a cramped request with holes is met in full, or fails" (
+  outline: Sketch,
+  holes: Sketches,
+  width: Side,
+  height: Side,
+  seed: Int,
+) {
+  request = Request { ..holed(outline, holes, Bounds.sized(width, height)), attempts: 3 }
+  polygon = generate(request, seed) catch _ { return }
+  expect judge.fault(request, polygon) == none
+}
+
+test "many holes stay apart" {
+  holes: List<Sketch> = List.filled_by(40, i => (Kind.all[i % 4], 2))
+  expect_met(holed((each(Kind.all), 6), holes, Bounds.sized(80, 80)), 1)
+}
+
+test "the smallest frame is found" {
+  expect_met(holed((:right_angled, 2), [(:right_angled, 2)], Bounds.sized(3, 3)), 1)
+}
+
+test "a hole that needs most of the room gets it" {
+  holes: List<Sketch> = List.filled_by(10, i => (Kind.convex, if i == 9 { 6 } else { 2 }))
+  expect_met(holed((:right_angled, 2), holes, Bounds.sized(18, 18)), 1)
+}
+
+test "an impossible hole is named" {
+  request = Request {
+    outline: Shape { kind: :convex, vertices: 4 },
+    holes: [Shape { kind: :star, vertices: 5 }, Shape { kind: :right_angled, vertices: 5 }],
+    bounds: Bounds.sized(99, 99),
+  }
+
+  expect generate(request, 1) fails Impossible { part: :hole(1), reason: :odd_corners }
+  expect generate(
+    Request { ..request, bounds: Bounds.sized(99, each(1, 2, 3)) },
+    1,
+  ) fails Impossible { part: :hole(0), reason: :box_too_small }
+}
+
+// No triangle in this box has four grid points in a square strictly inside it.
+test "a hole that's never placed is named" {
+  request = Request {
+    outline: Shape { kind: :convex, vertices: 3 },
+    holes: [Shape { kind: :right_angled, vertices: 4 }],
+    bounds: Bounds.sized(3, 3),
+  }
+
+  expect generate(request, 1) fails OutOfAttempts { part: :hole(0), attempts: 100 }
+}
+
+test "failures explain themselves" {
+  expect "{Impossible { part: :hole(2), reason: :box_too_small }}"
+    == "hole 2 is impossible: the box is too small for it"
+  expect "{OutOfAttempts { part: :outline, attempts: 1 }}"
+    == "gave up on the outline after 1 attempt"
+}
