@@ -10,7 +10,15 @@ pub type Kind =
   | general       // It's any simple polygon.
 
 // Describes one outline.
-pub data Shape { kind: Kind, vertices: Int }
+pub data Shape {
+  kind: Kind,
+
+  // How many vertices it has in all, including those of the features below.
+  vertices: Int,
+
+  // Exactly this many vertices lie on the straight line between their neighbors.
+  collinear: Size = 0,
+}
 
 pub type Attempts = Int where it >= 1
 
@@ -40,8 +48,8 @@ Part is Shown {
 }
 
 pub table Reason  | explanation: Str {
-  too_few_corners | "it has too few corners"
-  odd_corners     | "a right-angled outline needs an even number of corners"
+  too_few_corners | "it needs three corners apart from its features"
+  odd_corners     | "a right-angled outline needs an even number of corners that turn"
   box_too_small   | "the box is too small for it"
 }
 
@@ -90,14 +98,16 @@ fn without_border(bounds: Bounds) -> Bounds {
 
 // Returns a reason only if the shape is certain not to exist in the box.
 pub fn refusal(shape: Shape, bounds: Bounds) -> Reason? {
-  if shape.vertices < 3 { return :too_few_corners }
-  if shape.kind == :right_angled and shape.vertices % 2 == 1 { return :odd_corners }
+  if shape.vertices < 3 + shape.collinear { return :too_few_corners }
+
+  corners = shape.vertices - shape.collinear
+  if shape.kind == :right_angled and corners % 2 == 1 { return :odd_corners }
   if bounds.width() == 0 or bounds.height() == 0 { return :box_too_small }
   if shape.vertices > bounds.point_count() { return :box_too_small }
   match shape.kind {
-    :convex => if not may_hold_convex(bounds, shape.vertices) { return :box_too_small }
+    :convex => if not may_hold_convex(bounds, corners) { return :box_too_small }
     :star => if bounds.width() < 2 or bounds.height() < 2 { return :box_too_small }
-    :right_angled => if shape.vertices > 4 and min(bounds.width(), bounds.height()) < 2 {
+    :right_angled => if corners > 4 and min(bounds.width(), bounds.height()) < 2 {
       return :box_too_small
     }
     :general => {}
@@ -159,7 +169,7 @@ fn is_as_asked(shape: Shape, ring: [Point], center: Point?, bounds: Bounds) -> B
 
   ring.size == shape.vertices
     and ring.all(point => bounds.contains(point))
-    and rings.count_corners(ring, corner => corner.is_straight()) == 0
+    and rings.count_corners(ring, corner => corner.is_straight()) == shape.collinear
     and is_of_kind(shape.kind, ring, center)
 }
 

@@ -1,25 +1,79 @@
-// Draws one outline of any kind.
+// Draws one outline of any kind, with its awkward features.
 import random { Rng }
-import ../core/geometry { Bounds }
+import ../core/geometry { Bounds, Point }
 import ../core/polygon { Drawing }
-import ../core/request { Shape }
+import ../core/request { Kind, Shape }
+import ./collinear
 import ./convex
 import ./general
 import ./right_angled
 import ./star
 
+// How many steps of the real grid make one step of a coarser one, along each axis.
+type Scale { x: Int, y: Int }
+
 // Returns a counterclockwise drawing, or none if this try didn't find one.
 pub fn draw(shape: Shape, bounds: Bounds, edit rng: Rng) -> Drawing? {
   if request.refusal(shape, bounds) is not none { return none }
 
-  Drawing { points, center } = match shape.kind {
-    :convex => Drawing { points: try convex.draw(shape.vertices, bounds, edit rng) }
-    :star => try star.draw(shape.vertices, bounds, edit rng)
-    :right_angled => Drawing { points: try right_angled.draw(shape.vertices, bounds, edit rng) }
-    :general => Drawing { points: try general.draw(shape.vertices, bounds, edit rng) }
+  // A random edge passes through few grid points. If they're too few for the collinear corners, the
+  // ring is drawn again on a coarser grid, whose every step has some.
+  bare = Shape { kind: shape.kind, vertices: shape.vertices - shape.collinear }
+  var scale = Scale { x: 1, y: 1 }
+  loop {
+    coarse = try draw_bare(bare.kind, bare.vertices, scale.shrink(bounds), edit rng)
+    Drawing { points: corners, center } = scale.enlarge(coarse, bounds, edit rng)
+    if collinear.add(corners, shape.collinear, edit rng) is some(points) {
+      // Any vertex may come first, so that code under test can't rely on where a ring starts.
+      start = rng.below(points.size)
+      return Drawing { points: points[start..] + points[..start], center }
+    }
+
+    scale = try scale.coarser(bare, bounds)
+  }
+}
+
+fn draw_bare(kind: Kind, corners: Size, bounds: Bounds, edit rng: Rng) -> Drawing? {
+  match kind {
+    :convex => Drawing { points: try convex.draw(corners, bounds, edit rng) }
+    :star => star.draw(corners, bounds, edit rng)
+    :right_angled => Drawing { points: try right_angled.draw(corners, bounds, edit rng) }
+    :general => Drawing { points: try general.draw(corners, bounds, edit rng) }
+  }
+}
+
+// Coarsens each axis that would still have room for the shape. Returns none if neither would.
+fn Scale.coarser(self, bare: Shape, bounds: Bounds) -> Scale? {
+  x = @x + @x.ceil_div(3)
+  y = @y + @y.ceil_div(3)
+  for scale in [Scale { x, y }, Scale { x, y: @y }, Scale { x: @x, y }] {
+    if request.refusal(bare, scale.shrink(bounds)) is none { return scale }
   }
 
-  // Any vertex may come first, so that code under test can't rely on where a ring starts.
-  start = rng.below(points.size)
-  Drawing { points: points[start..] + points[..start], center }
+  none
+}
+
+fn Scale.shrink(self, bounds: Bounds) -> Bounds {
+  Bounds {
+    ..bounds,
+    max_x: bounds.min_x + bounds.width() / @x,
+    max_y: bounds.min_y + bounds.height() / @y,
+  }
+}
+
+// Maps a drawing from the shrunken box to the real one, and shifts it within the room that's left.
+fn Scale.enlarge(self, drawing: Drawing, bounds: Bounds, edit rng: Rng) -> Drawing {
+  origin = Point {
+    x: bounds.min_x + rng.between(0, bounds.width() % @x),
+    y: bounds.min_y + rng.between(0, bounds.height() % @y),
+  }
+
+  Drawing {
+    points: drawing.points.map(point => @enlarge_point(point, bounds, origin)),
+    center: drawing.center.map(point => @enlarge_point(point, bounds, origin)),
+  }
+}
+
+fn Scale.enlarge_point(self, point: Point, bounds: Bounds, origin: Point) -> Point {
+  Point { x: origin.x + (point.x - bounds.min_x) * @x, y: origin.y + (point.y - bounds.min_y) * @y }
 }

@@ -66,7 +66,7 @@ fn outline_fault(shape: Shape, bounds: Bounds, outline: Outline, ring: [Point]) 
   }
 
   if outline.inward_corners != inward { return "the count of inward corners is wrong" }
-  if straight != 0 { return "it has {straight} collinear corners" }
+  if straight != shape.collinear { return "it has {straight} collinear corners" }
   if not is_of_kind(shape, ring, outline.center) { return "it isn't {shape.kind.name}" }
   none
 }

@@ -1,0 +1,80 @@
+import polygons { Bounds, Impossible, Kind, Request, Shape, generate }
+import ./judge { expect_met }
+
+fn alone(outline: Shape, width: Int, height: Int) -> Request {
+  Request { outline, bounds: Bounds.sized(width, height) }
+}
+
+fn with_collinear(kind: Kind, corners: Int, collinear: Size) -> Shape {
+  Shape { kind, vertices: corners + collinear, collinear }
+}
+
+type Pairs = Int where 2 <= it <= 10
+type Collinear = Int where 0 <= it <= 60
+
+test "a shape has exactly the collinear corners that were asked for" (
+  kind: Kind,
+  pairs: Pairs,
+  collinear: Collinear,
+  seed: Int,
+) {
+  outline = with_collinear(kind, 2 * pairs, collinear)
+  low = -2_147_483_648
+  high = 2_147_483_647
+  expect_met(alone(outline, 300, 200), seed)
+  expect_met(
+    Request { outline, bounds: Bounds { min_x: low, min_y: low, max_x: high, max_y: high } },
+    seed,
+  )
+}
+
+test "a hole can have collinear corners" (kind: Kind, collinear: Collinear, seed: Int) {
+  request = alone(with_collinear(:star, 8, 3), 1000, 1000)
+  expect_met(Request { ..request, holes: [with_collinear(kind, 4, collinear)] }, seed)
+}
+
+test "collinear corners can take every point of the box's border" {
+  expect_met(alone(with_collinear(each(Kind.convex, Kind.right_angled), 4, 8), 3, 3), 1)
+}
+
+test "collinear corners can far outnumber the others" {
+  expect_met(
+    alone(with_collinear(each(Kind.convex, Kind.star, Kind.general), 3, 300), 1000, 1000),
+    1,
+  )
+  expect_met(alone(with_collinear(:convex, 6, 100), 1000, 5), 1)
+}
+
+test "collinear corners don't count as corners that turn" {
+  expect generate(alone(with_collinear(:general, 2, 5), 9, 9), 1) fails Impossible {
+    reason: :too_few_corners,
+    ..,
+  }
+
+  expect generate(alone(with_collinear(:right_angled, 5, 1), 9, 9), 1) fails Impossible {
+    reason: :odd_corners,
+    ..,
+  }
+
+  expect_met(alone(with_collinear(:right_angled, 6, 1), 9, 9), 1)
+}
+
+type Side = Int where 0 <= it <= 12
+type Few = Int where 0 <= it <= 8
+
+test "a cramped request with features is met in full, or fails" (
+  kind: Kind,
+  corners: Few,
+  collinear: Few,
+  width: Side,
+  height: Side,
+  seed: Int,
+) {
+  request = Request {
+    ..alone(with_collinear(kind, corners, collinear), width, height),
+    attempts: 5,
+  }
+
+  polygon = generate(request, seed) catch _ { return }
+  expect judge.fault(request, polygon) == none
+}
