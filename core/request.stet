@@ -18,7 +18,22 @@ pub data Shape {
 
   // Exactly this many vertices lie on the straight line between their neighbors.
   collinear: Size = 0,
+
+  // At least this many vertices miss that line by as little as the grid allows, and bend by less
+  // than 6 degrees. It isn't for right-angled shapes.
+  nearly_collinear: Size = 0,
+
+  // At least this many vertices miss that line by as little as the grid allows, and turn back to
+  // within 6 degrees, making a spike or a crack. It's only for general shapes.
+  needles: Size = 0,
 }
+
+// Returns the shape as it is before its features are added.
+pub fn without_features(shape: Shape) -> Shape {
+  Shape { kind: shape.kind, vertices: shape.vertices - feature_count(shape) }
+}
+
+fn feature_count(shape: Shape) -> Int { shape.collinear + shape.nearly_collinear + shape.needles }
 
 pub type Attempts = Int where it >= 1
 
@@ -47,13 +62,14 @@ Part is Shown {
   }
 }
 
-pub table Reason  | explanation: Str {
-  too_few_corners | "it needs three corners apart from its features"
-  odd_corners     | "a right-angled outline needs an even number of corners that turn"
-  box_too_small   | "the box is too small for it"
+pub table Reason         | explanation: Str {
+  too_few_corners        | "it needs three corners apart from its features"
+  odd_corners            | "a right-angled outline needs an even number of corners that turn"
+  wrong_kind_for_feature | "its kind can't have one of its features"
+  box_too_small          | "the box is too small for it"
 }
 
-// No polygon can meet the request, so more attempts won't help.
+// The request was refused without trying, so more attempts won't help.
 pub data Impossible { part: Part, reason: Reason }
 
 Impossible is Shown {
@@ -96,9 +112,11 @@ fn without_border(bounds: Bounds) -> Bounds {
   }
 }
 
-// Returns a reason only if the shape is certain not to exist in the box.
+// Returns a reason only if the shape could never be drawn in the box.
 pub fn refusal(shape: Shape, bounds: Bounds) -> Reason? {
-  if shape.vertices < 3 + shape.collinear { return :too_few_corners }
+  if shape.nearly_collinear > 0 and shape.kind == :right_angled { return :wrong_kind_for_feature }
+  if shape.needles > 0 and shape.kind != :general { return :wrong_kind_for_feature }
+  if shape.vertices < 3 + feature_count(shape) { return :too_few_corners }
 
   corners = shape.vertices - shape.collinear
   if shape.kind == :right_angled and corners % 2 == 1 { return :odd_corners }
@@ -170,6 +188,8 @@ fn is_as_asked(shape: Shape, ring: [Point], center: Point?, bounds: Bounds) -> B
   ring.size == shape.vertices
     and ring.all(point => bounds.contains(point))
     and rings.count_corners(ring, corner => corner.is_straight()) == shape.collinear
+    and rings.count_corners(ring, corner => corner.is_nearly_straight()) >= shape.nearly_collinear
+    and rings.count_corners(ring, corner => corner.is_needle()) >= shape.needles
     and is_of_kind(shape.kind, ring, center)
 }
 

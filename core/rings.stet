@@ -38,6 +38,18 @@ pub fn Corner.advance(self) -> i128 {
 
 pub fn Corner.is_straight(self) -> Bool { @bend() == 0 and @advance() > 0 }
 
+pub fn Corner.is_nearly_straight(self) -> Bool { @is_hairline() and @advance() > 0 }
+pub fn Corner.is_needle(self) -> Bool { @is_hairline() and @advance() < 0 }
+
+// The edges are within a slope of 1 in 10 of being parallel, and no grid point is closer than this
+// vertex to the line through its neighbors, without being on it.
+fn Corner.is_hairline(self) -> Bool {
+  bend = @bend().abs()
+  bend != 0
+    and 10 * bend <= @advance().abs()
+    and bend == (@after.x - @before.x).abs().gcd((@after.y - @before.y).abs())
+}
+
 pub fn count_corners(ring: [Point], matches: pure fn(Corner) -> Bool) -> Size {
   claim result == range_list(0, ring.size).count(i => matches(corner(ring, i)))
 

@@ -1,6 +1,7 @@
 // Finds the items near a place. Each item has a box, and is listed in every square cell of a coarse
 // grid that its box overlaps.
-import ../core/geometry { Bounds }
+import ../core/geometry { Bounds, Point, Segment }
+import ../core/rings
 
 pub type BoxIndex<T: Plain + Equal> { grid: Grid, cells: List<List<Entry<T>>> }
 
@@ -33,6 +34,14 @@ pub fn BoxIndex.new(area: Bounds, expected: Size, boxes: [Bounds]) -> BoxIndex<T
   }
 
   BoxIndex { cells: List.filled_by(grid.span(area).cell_count(), _ => List<Entry<T>>()), grid }
+}
+
+// Returns an index of a ring's edges, which suits about `expected` edges in all.
+pub fn of_edges(ring: [Point], area: Bounds, expected: Size) -> BoxIndex<Segment> {
+  edges = List.filled_by(ring.size, start => rings.edge(ring, start))
+  var index = BoxIndex<Segment>.new(area, expected, edges.map(edge => edge.bounds()))
+  for edge in edges { index.add(edge.bounds(), edge) }
+  index
 }
 
 pub fn BoxIndex.add(edit self, box: Bounds, item: T) {

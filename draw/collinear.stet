@@ -6,7 +6,7 @@ import ./vectors { Vector }
 
 // Returns the ring with `count` more vertices, or none if its edges have too few grid points.
 pub fn add(ring: [Point], count: Size, edit rng: Rng) -> List<Point>? {
-  room = List.filled_by(ring.size, index => edge_vector(ring, index).grid_steps() - 1)
+  room = List.filled_by(ring.size, index => room_in_edge(ring, index))
   total = room.sum()
   if total < count { return none }
 
@@ -26,6 +26,14 @@ pub fn add(ring: [Point], count: Size, edit rng: Rng) -> List<Point>? {
   }
 
   points
+}
+
+// An edge at a nearly collinear corner or a needle is left whole, since those are defined by where
+// their neighbors are.
+fn room_in_edge(ring: [Point], index: Int) -> Int {
+  ends = [rings.corner(ring, index), rings.corner(ring, rings.next_index(ring, index))]
+  if ends.any(corner => corner.is_nearly_straight() or corner.is_needle()) { return 0 }
+  edge_vector(ring, index).grid_steps() - 1
 }
 
 fn edge_vector(ring: [Point], index: Int) -> Vector {

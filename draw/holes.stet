@@ -44,13 +44,9 @@ pub fn place(wanted: [Shape], outer: [Point], edit rng: Rng) -> List<Drawing> {
 }
 
 fn Field.new(outer: [Point], edge_count: Size) -> Field {
-  boxes = List.filled_by(outer.size, index => rings.edge(outer, index).bounds())
-  var area = boxes[0]
-  for box in boxes { area = union(area, box) }
-
-  var field = Field { area, edges: BoxIndex<Segment>.new(area, edge_count, boxes) }
-  field.add(outer)
-  field
+  var area = box_at(outer[0])
+  for point in outer { area = union(area, box_at(point)) }
+  Field { area, edges: box_index.of_edges(outer, area, edge_count) }
 }
 
 fn union(one: Bounds, other: Bounds) -> Bounds {

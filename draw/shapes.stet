@@ -6,6 +6,7 @@ import ../core/request { Kind, Shape }
 import ./collinear
 import ./convex
 import ./general
+import ./hairlines
 import ./right_angled
 import ./star
 
@@ -18,15 +19,16 @@ pub fn draw(shape: Shape, bounds: Bounds, edit rng: Rng) -> Drawing? {
 
   // A random edge passes through few grid points. If they're too few for the collinear corners, the
   // ring is drawn again on a coarser grid, whose every step has some.
-  bare = Shape { kind: shape.kind, vertices: shape.vertices - shape.collinear }
+  bare = request.without_features(shape)
   var scale = Scale { x: 1, y: 1 }
   loop {
     coarse = try draw_bare(bare.kind, bare.vertices, scale.shrink(bounds), edit rng)
-    Drawing { points: corners, center } = scale.enlarge(coarse, bounds, edit rng)
+    drawing = scale.enlarge(coarse, bounds, edit rng)
+    corners = try hairlines.add(drawing, shape, bounds, edit rng)
     if collinear.add(corners, shape.collinear, edit rng) is some(points) {
       // Any vertex may come first, so that code under test can't rely on where a ring starts.
       start = rng.below(points.size)
-      return Drawing { points: points[start..] + points[..start], center }
+      return Drawing { points: points[start..] + points[..start], center: drawing.center }
     }
 
     scale = try scale.coarser(bare, bounds)

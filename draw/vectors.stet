@@ -22,6 +22,10 @@ pub fn Vector.cross(self, other: Vector) -> i128 {
   i128(@x) * i128(other.y) - i128(@y) * i128(other.x)
 }
 
+pub fn Vector.dot(self, other: Vector) -> i128 {
+  i128(@x) * i128(other.x) + i128(@y) * i128(other.y)
+}
+
 // Orders vectors counterclockwise from the x axis. Neither may be zero.
 pub fn has_smaller_angle(one: Vector, other: Vector) -> Bool {
   if is_in_first_half(one) != is_in_first_half(other) { return is_in_first_half(one) }

@@ -59,7 +59,59 @@ test "collinear corners don't count as corners that turn" {
   expect_met(alone(with_collinear(:right_angled, 6, 1), 9, 9), 1)
 }
 
-type Side = Int where 0 <= it <= 12
+type Some = Int where 0 <= it <= 3
+
+// Leaves out the features that the kind can't have.
+fn awkward(kind: Kind, corners: Int, features: (Some, Some, Some)) -> Shape {
+  collinear = features.0
+  nearly_collinear = if kind == :right_angled { 0 } else { features.1 }
+  needles = if kind == :general { features.2 } else { 0 }
+  Shape {
+    kind,
+    vertices: corners + collinear + nearly_collinear + needles,
+    collinear,
+    nearly_collinear,
+    needles,
+  }
+}
+
+test "all the features can be had together, in a shape and in its hole" (
+  kind: Kind,
+  hole_kind: Kind,
+  features: (Some, Some, Some),
+  seed: Int,
+) {
+  outline = awkward(kind, 12, features)
+  holes: List<Shape> = [awkward(hole_kind, 12, features)]
+  low = -2_147_483_648
+  high = 2_147_483_647
+  expect_met(Request { outline, holes, bounds: Bounds.sized(2000, 2000) }, seed)
+  expect_met(
+    Request { outline, holes, bounds: Bounds { min_x: low, min_y: low, max_x: high, max_y: high } },
+    seed,
+  )
+}
+
+test "half of the vertices can be nearly collinear" {
+  kind = each(Kind.convex, Kind.star, Kind.general)
+  expect_met(alone(Shape { kind, vertices: 20, nearly_collinear: 10 }, 100_000, 100_000), 1)
+}
+
+test "a feature that the kind can't have is refused" {
+  outline = each(
+    Shape { kind: :right_angled, vertices: 9, nearly_collinear: 1 },
+    Shape { kind: :right_angled, vertices: 9, needles: 1 },
+    Shape { kind: :convex, vertices: 9, needles: 1 },
+    Shape { kind: :star, vertices: 9, needles: 1 },
+  )
+
+  expect generate(alone(outline, 999, 999), 1) fails Impossible {
+    reason: :wrong_kind_for_feature,
+    ..,
+  }
+}
+
+type Side = Int where 0 <= it <= 24
 type Few = Int where 0 <= it <= 8
 
 test "a cramped request with features is met in full, or fails" (
@@ -75,6 +127,19 @@ test "a cramped request with features is met in full, or fails" (
     attempts: 5,
   }
 
+  polygon = generate(request, seed) catch _ { return }
+  expect judge.fault(request, polygon) == none
+}
+
+test "so is one with every feature" (
+  kind: Kind,
+  corners: Few,
+  features: (Some, Some, Some),
+  width: Side,
+  height: Side,
+  seed: Int,
+) {
+  request = Request { ..alone(awkward(kind, corners, features), width, height), attempts: 5 }
   polygon = generate(request, seed) catch _ { return }
   expect judge.fault(request, polygon) == none
 }

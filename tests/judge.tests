@@ -49,7 +49,7 @@ fn outline_fault(shape: Shape, bounds: Bounds, outline: Outline, ring: [Point]) 
     return "the area is wrong"
   }
 
-  var inward = 0, straight = 0
+  var inward = 0, straight = 0, nearly_straight = 0, needles = 0
   for i, at in ring {
     if not (bounds.min_x <= at.x <= bounds.max_x and bounds.min_y <= at.y <= bounds.max_y) {
       return "a vertex is outside the box"
@@ -63,12 +63,33 @@ fn outline_fault(shape: Shape, bounds: Bounds, outline: Outline, ring: [Point]) 
 
     if plain.cross(at, before, after) > 0 { inward += 1 }
     if plain.lies_on(at, before, after) { straight += 1 }
+    if is_closest_to_line(at, before, after) {
+      angle = degrees_at(at, before, after)
+      if angle > 174.0 { nearly_straight += 1 }
+      if angle < 6.0 { needles += 1 }
+    }
   }
 
   if outline.inward_corners != inward { return "the count of inward corners is wrong" }
   if straight != shape.collinear { return "it has {straight} collinear corners" }
+  if nearly_straight < shape.nearly_collinear {
+    return "it has {nearly_straight} nearly collinear corners"
+  }
+
+  if needles < shape.needles { return "it has {needles} needles" }
   if not is_of_kind(shape, ring, outline.center) { return "it isn't {shape.kind.name}" }
   none
+}
+
+// Every triangle on the line from a to b has a multiple of the least area, which is the greatest
+// number that divides both of the line's steps.
+fn is_closest_to_line(point: Point, a: Point, b: Point) -> Bool {
+  size = plain.cross(a, b, point).abs()
+  size > 0 and i128(b.x - a.x) % size == 0 and i128(b.y - a.y) % size == 0
+}
+
+fn degrees_at(at: Point, a: Point, b: Point) -> F64 {
+  F64(plain.cross(at, a, b).abs()).atan2(F64(plain.dot(at, a, b))).to_degrees()
 }
 
 fn is_of_kind(shape: Shape, ring: [Point], center: Point?) -> Bool {
