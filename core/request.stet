@@ -66,6 +66,7 @@ pub table Reason         | explanation: Str {
   too_few_corners        | "it needs three corners apart from its features"
   odd_corners            | "a right-angled outline needs an even number of corners that turn"
   wrong_kind_for_feature | "its kind can't have one of its features"
+  too_many_features      | "it has too few edges for its features"
   box_too_small          | "the box is too small for it"
 }
 
@@ -117,6 +118,10 @@ pub fn refusal(shape: Shape, bounds: Bounds) -> Reason? {
   if shape.nearly_collinear > 0 and shape.kind == :right_angled { return :wrong_kind_for_feature }
   if shape.needles > 0 and shape.kind != :general { return :wrong_kind_for_feature }
   if shape.vertices < 3 + feature_count(shape) { return :too_few_corners }
+
+  // Each nearly collinear corner and needle takes an edge, and the collinear corners share another.
+  edges_needed = shape.nearly_collinear + shape.needles + min(1, shape.collinear)
+  if edges_needed > without_features(shape).vertices { return :too_many_features }
 
   corners = shape.vertices - shape.collinear
   if shape.kind == :right_angled and corners % 2 == 1 { return :odd_corners }

@@ -97,6 +97,15 @@ test "half of the vertices can be nearly collinear" {
   expect_met(alone(Shape { kind, vertices: 20, nearly_collinear: 10 }, 100_000, 100_000), 1)
 }
 
+test "more than half is refused, as is half with collinear corners too" {
+  outline = each(
+    Shape { kind: :general, vertices: 20, nearly_collinear: 6, needles: 5 },
+    Shape { kind: :convex, vertices: 21, nearly_collinear: 10, collinear: 1 },
+  )
+
+  expect generate(alone(outline, 999, 999), 1) fails Impossible { reason: :too_many_features, .. }
+}
+
 test "a feature that the kind can't have is refused" {
   outline = each(
     Shape { kind: :right_angled, vertices: 9, nearly_collinear: 1 },
