@@ -56,8 +56,10 @@ fn Block.border(self) -> List<Cell> {
 
 // Carves until the block has exactly this many corners. Returns false if it gets stuck first.
 fn Block.carve_to(edit self, corners: Size, edit rng: Rng) -> Bool {
-  // A crowded block can't spare the cells for broad notches.
+  // A crowded block can't spare the cells for broad notches. Nor can a large one, which is carved
+  // at many scales in turn, and loses a share of its cells at each.
   roominess = min(1.0, F64(@solid.size) / F64(corners * cells_per_corner))
+  fatness = 0.7 * roominess * min(1.0, (200.0 / F64(corners)).sqrt().sqrt())
 
   // Notches start from these cells, each of which was on the boundary when it was added.
   var shore = @border()
@@ -74,7 +76,7 @@ fn Block.carve_to(edit self, corners: Size, edit rng: Rng) -> Bool {
 
     // Early notches are long, and later ones add detail to their sides.
     length = min(0.7, 3.0 / F64(count + misses).sqrt()) * (0.2 + 0.8 * rng.float())
-    breadth = length * roominess * 0.7 * rng.float() * rng.float()
+    breadth = length * fatness * rng.float() * rng.float()
     notch = @random_notch(shore[at], length, breadth, edit rng)
     if not @can_carve(notch) { continue }
     gain = @corners_gained(notch)

@@ -1,0 +1,39 @@
+// Asks for very large polygons of every kind. The package checks each one that it returns, so this
+// only has to see that none is given up on.
+import polygons { Bounds, Kind, Request, Shape }
+
+fn main() {
+  for kind in Kind.all {
+    draw("a million vertices", Shape { kind, vertices: 1_000_000 }, [])
+
+    awkward = Shape {
+      kind,
+      vertices: 100_000,
+      collinear: 40_000,
+      nearly_collinear: if kind == :right_angled { 0 } else { 5_000 },
+      needles: if kind == :general { 5_000 } else { 0 },
+    }
+
+    draw("many features", awkward, [])
+    draw("many holes", Shape { kind, vertices: 1_000 }, List.filled(5_000, Shape {
+      kind,
+      vertices: 6,
+    }))
+  }
+}
+
+fn draw(title: Str, outline: Shape, holes: [Shape]) {
+  request = Request {
+    outline,
+    holes,
+    bounds: Bounds.sized(2_000_000_000, 2_000_000_000),
+    attempts: 3,
+  }
+
+  start = Clock.monotonic()
+  polygon = polygons.generate(request, 1)
+  took = Clock.monotonic() - start
+  Console.print(
+    "{outline.kind.name}, {title}: {polygon.outline.inward_corners} inward corners, in {took}"
+  )
+}
