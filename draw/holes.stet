@@ -27,7 +27,7 @@ pub fn place(wanted: [Shape], outer: [Point], edit rng: Rng) -> List<Drawing> {
 
   var field = Field.new(outer, outer.size + wanted.sum(shape => shape.vertices))
 
-  // Together, the clearings should take no more than about a third of the shape.
+  // Together, the clearings should take about a third of the shape.
   solid_share = F64(rings.twice_signed_area(outer)) / 2.0 / F64(field.area.point_count())
   side_share = (solid_share / 3.0 / F64(wanted.size)).sqrt()
 
@@ -65,13 +65,13 @@ fn Field.add(edit self, ring: [Point]) {
   }
 }
 
-// `side_share` is how wide and high the hole should be at most, as a share of the area. It grows
+// `side_share` is about how wide and high the hole should be, as a share of the area. It grows
 // with each try, in case that's too small for the shape.
 fn Field.find_hole(self, shape: Shape, side_share: F64, edit rng: Rng) -> Drawing? {
   var share = side_share
   for _ in 0..clearings_per_hole {
-    width = (share * F64(@area.width())).to_int_clamped(1, @area.width())
-    height = (share * F64(@area.height())).to_int_clamped(1, @area.height())
+    width = (share * (0.5 + rng.float()) * F64(@area.width())).to_int_clamped(1, @area.width())
+    height = (share * (0.5 + rng.float()) * F64(@area.height())).to_int_clamped(1, @area.height())
     share *= 1.25
 
     var clearings = List<Bounds>()

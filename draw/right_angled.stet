@@ -59,7 +59,7 @@ fn Block.carve_to(edit self, corners: Size, edit rng: Rng) -> Bool {
   // A crowded block can't spare the cells for broad notches. Nor can a large one, which is carved
   // at many scales in turn, and loses a share of its cells at each.
   roominess = min(1.0, F64(@solid.size) / F64(corners * cells_per_corner))
-  fatness = 0.7 * roominess * min(1.0, (200.0 / F64(corners)).sqrt().sqrt())
+  fatness = roominess * roominess * min(1.0, (10.0 / F64(corners)).sqrt())
 
   // Notches start from these cells, each of which was on the boundary when it was added.
   var shore = @border()
@@ -75,8 +75,8 @@ fn Block.carve_to(edit self, corners: Size, edit rng: Rng) -> Bool {
     }
 
     // Early notches are long, and later ones add detail to their sides.
-    length = min(0.7, 3.0 / F64(count + misses).sqrt()) * (0.2 + 0.8 * rng.float())
-    breadth = length * fatness * rng.float() * rng.float()
+    length = min(0.7, 2.5 / F64(count + misses).sqrt()) * (0.2 + 0.8 * rng.float())
+    breadth = length * fatness * rng.float()
     notch = @random_notch(shore[at], length, breadth, edit rng)
     if not @can_carve(notch) { continue }
     gain = @corners_gained(notch)
@@ -99,14 +99,15 @@ fn Block.random_notch(self, cell: Cell, length: F64, breadth: F64, edit rng: Rng
   side = F64(@solid.size).sqrt()
   width = 1 + (share_x * side).to_int_clamped(0, @columns - 1)
   height = 1 + (share_y * side).to_int_clamped(0, @rows - 1)
-  left = if rng.chance(0.5) { cell.x } else { cell.x + 1 - width }
-  bottom = if rng.chance(0.5) { cell.y } else { cell.y + 1 - height }
-  Notch {
-    left: max(0, left),
-    bottom: max(0, bottom),
-    right: min(@columns, left + width),
-    top: min(@rows, bottom + height),
-  }
+  left = notch_start(cell.x, width, @columns, edit rng)
+  bottom = notch_start(cell.y, height, @rows, edit rng)
+  Notch { left, bottom, right: left + width, top: bottom + height }
+}
+
+// A notch runs either way from its cell. One that would stick out of the block is slid back in,
+// since cutting it short would leave only a nick.
+fn notch_start(cell: Int, length: Int, limit: Int, edit rng: Rng) -> Int {
+  if rng.chance(0.5) { min(cell, limit - length) } else { max(cell + 1 - length, 0) }
 }
 
 // The cells around a notch have to be one solid run and one empty run. With more, carving it would
