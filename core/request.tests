@@ -1,0 +1,46 @@
+import ./polygon { Drawing }
+import ../tests/plain
+
+// It has one straight corner and one inward corner, and all of it can be seen from (2, 1).
+fn crown(center: Point?) -> Polygon {
+  points = plain.points_of([(0, 0), (2, 0), (4, 0), (4, 4), (2, 2), (0, 4)])
+  polygon.assemble(Drawing { points, center }, []) else panic("it's valid")
+}
+
+fn asking(outline: Shape) -> Request { Request { outline, bounds: Bounds.sized(4, 4) } }
+
+test "the last check refuses a polygon that differs from the request in any way" {
+  shape = Shape { kind: :general, vertices: 6, collinear: 1 }
+  expect is_met(asking(shape), crown(none))
+
+  for other in [
+    Shape { ..shape, vertices: 7 },
+    Shape { ..shape, collinear: 0 },
+    Shape { ..shape, collinear: 2 },
+    Shape { ..shape, nearly_collinear: 1 },
+    Shape { ..shape, needles: 1 },
+    Shape { ..shape, kind: :convex },
+    Shape { ..shape, kind: :right_angled },
+  ] {
+    expect not is_met(asking(other), crown(none))
+  }
+
+  expect not is_met(Request { ..asking(shape), bounds: Bounds.sized(4, 3) }, crown(none))
+  expect not is_met(Request { ..asking(shape), holes: [shape] }, crown(none))
+}
+
+test "a star's center has to see every edge" {
+  wanted = asking(Shape { kind: :star, vertices: 6, collinear: 1 })
+  expect is_met(wanted, crown(Point { x: 2, y: 1 }))
+  expect not is_met(wanted, crown(Point { x: 1, y: 1 }))
+  expect not is_met(wanted, crown(none))
+}
+
+test "a hole is held to its own shape" {
+  outer = Drawing { points: plain.points_of([(0, 0), (4, 0), (4, 4), (0, 4)]) }
+  hole = Drawing { points: plain.points_of([(1, 1), (1, 3), (3, 2), (3, 1)]) }
+  made = polygon.assemble(outer, [hole]) else panic("it's valid")
+  square = Shape { kind: :right_angled, vertices: 4 }
+  expect is_met(Request { ..asking(square), holes: [Shape { kind: :convex, vertices: 4 }] }, made)
+  expect not is_met(Request { ..asking(square), holes: [square] }, made)
+}
