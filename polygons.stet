@@ -34,6 +34,8 @@ pub type OutOfAttempts = asked.OutOfAttempts
 // same request and seed give the same result.
 pub fn generate(request: Request, seed: Int) -> Polygon fails Impossible | OutOfAttempts {
   claim if succeeds { asked.has_counts_and_bounds(request, result) }
+  claim attempt.calls.size <= request.attempts
+  claim if fails OutOfAttempts(_) { attempt.calls.size == request.attempts }
 
   asked.refuse_if_impossible(request)
 

@@ -21,6 +21,8 @@ pub fn edge(ring: [Point], index: Int) -> Segment {
 
 pub fn corner(ring: [Point], index: Int) -> Corner {
   require 0 <= index < ring.size
+  claim result.before == ring[(index + ring.size - 1) % ring.size]
+  claim result.at == ring[index] and result.after == ring[(index + 1) % ring.size]
 
   before = ring[if index == 0 { ring.size - 1 } else { index - 1 }]
   Corner { before, at: ring[index], after: ring[next_index(ring, index)] }

@@ -38,6 +38,8 @@ fn order_as_path(edit points: [Point], along: Vector, across: Vector, edit rng: 
 
   if extent(points, along) > extent(points, across) * 3 / 2 {
     middle = split(edit points, along, edit rng)
+
+    // allow(deep-input): No part has more than about two thirds of the points.
     order_as_path(edit points[..middle], along, across, edit rng)
     order_as_path(edit points[middle..], along, across, edit rng)
     return
@@ -56,6 +58,8 @@ fn order_as_path(edit points: [Point], along: Vector, across: Vector, edit rng: 
 // Sorts points along an axis, and returns a place near the middle. It's uneven, so that the groups
 // don't show as a grid.
 fn split(edit points: [Point], axis: Vector, edit rng: Rng) -> Int {
+  claim points.size / 3 <= result <= points.size * 2 / 3
+
   points.sort_by_int(point => position(point, axis))
   rng.between(points.size / 3, points.size * 2 / 3)
 }
