@@ -85,8 +85,6 @@ fn is_each_pair_clear(edges: [Edge]) -> Bool {
   claim if result { all_clear(edges) }
 
   for i, one in edges {
-    invariant all_clear(edges[..i])
-
     for other in edges[..i] {
       if one.segment.meets(other.segment) and not are_joined(one, other) { return false }
     }

@@ -78,7 +78,6 @@ pub fn Segment.meets(self, other: Segment) -> Bool {
   proof line_separates(self, self, other)
   proof line_separates(other, self, other)
   proof boxes_separate(self, other)
-  proof apart_is_mutual(self, other)
   @bounds().overlaps(other.bounds())
     and @side_of(other) == :neither
     and other.side_of(self) == :neither

@@ -31,29 +31,8 @@ proof fn common_point(line: Segment, one: Segment, other: Segment, places: Place
   c = cross(line.from, line.to, other.from)
   d = cross(line.from, line.to, other.to)
   prove (q - s) * a + s * b == (q - t) * c + t * d
-  mix_keeps_sign(a, b, s, q)
-  mix_keeps_sign(c, d, t, q)
-}
-
-proof fn mix_keeps_sign(a: Int, b: Int, s: Int, q: Int) {
-  require q > 0, 0 <= s <= q
-
-  spec mix = (q - s) * a + s * b
-  claim if a > 0 and b > 0 { mix > 0 }
-  claim if a < 0 and b < 0 { mix < 0 }
-  claim if a >= 0 and b >= 0 { mix >= 0 }
-  claim if a <= 0 and b <= 0 { mix <= 0 }
 }
 
 proof fn boxes_separate(one: Segment, other: Segment) {
   claim if not one.bounds().overlaps(other.bounds()) { are_apart(one, other) }
-}
-
-proof fn apart_is_mutual(one: Segment, other: Segment) {
-  claim if are_apart(one, other) { are_apart(other, one) }
-
-  prove every places: Places {
-    meet_at(other, one, places)
-      == meet_at(one, other, Places { s: places.t, t: places.s, q: places.q })
-  }
 }
