@@ -4,6 +4,7 @@
 - **Does the vertex count include the holes?** It's taken to be for one outline, and each hole has a count of its own. Collinear corners are part of the count, and aren't added to it.
 - **Must a shape fill its bounding box?** It's taken to lie within the box, whose border it may touch.
 - **What is an inward corner of a hole?** It's taken to be a dent in the hole's own shape, so a convex hole has none.
+- **Which awkward features are wanted?** The spec names only holes and collinear corners, as examples. Nearly collinear corners and needles were added, since those are what break floating-point code.
 
 ## Rules that must always hold
 1. No outline crosses or touches itself.
@@ -13,3 +14,13 @@
 5. The area and the count of inward corners are exact.
 6. A request that isn't met within its attempt budget says so. I never get a lesser shape in its place.
 7. The same request and seed give me the same polygon.
+
+## Other rules
+- A star's center is a grid point strictly inside it, so a star needs a box of at least 2 by 2.
+- A kind describes one outline, so a hole may cover a star's center or block the view from it.
+- A star or a general shape may come out convex by chance.
+- A ring may start at any of its vertices, including a collinear one.
+- One attempt draws a new outline and tries to place every hole in it. `OutOfAttempts` names the part where the last attempt got stuck.
+- A caller doesn't choose a hole's size or place. Holes shrink as there are more of them, and each is drawn in an upright box that's clear of all other edges.
+- A box whose minimum is above its maximum, or a budget below 1, is the caller's mistake, and panics where it's built.
+- A seed's polygon may change from one version of the package to the next.
