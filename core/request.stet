@@ -68,6 +68,7 @@ pub table Reason         | explanation: Str {
   wrong_kind_for_feature | "its kind can't have one of its features"
   too_many_features      | "it has too few edges for its features"
   box_too_small          | "the box is too small for it"
+  too_many_vertices      | "the polygon would have more than 2^44 vertices"
 }
 
 // The request was refused without trying, so more attempts won't help.
@@ -86,19 +87,39 @@ OutOfAttempts is Shown {
   }
 }
 
+// The most vertices that a polygon and its holes may have together. At 16 bytes each, the points
+// alone would fill a 48-bit address space. A few times more would overflow the sizes of the lists
+// that the generators work in.
+pub const max_vertices = 1 << 44
+
 pub fn refuse_if_impossible(request: Request) {
+  claim never panics
+  claim terminates
+  claim if succeeds {
+    request.outline.vertices >= 3
+      and (every hole in request.holes { hole.vertices >= 3 })
+      and request.outline.vertices + request.holes.sum(hole => hole.vertices) <= 1 << 44
+  }
+
   bounds = request.bounds
   if refusal(request.outline, bounds) is some(reason) { fail Impossible { part: :outline, reason } }
 
+  var total = i128(request.outline.vertices)
+  if total > max_vertices {
+    fail Impossible { part: :outline, reason: :too_many_vertices }
+  }
+
   // A hole can't reach the box's border, and no two vertices share a point.
   interior = without_border(bounds)
-  var points_left = bounds.point_count() - request.outline.vertices
   for index, hole in request.holes {
-    if refusal(hole, interior) is some(reason) { fail Impossible { part: :hole(index), reason } }
-    points_left -= hole.vertices
-    if points_left < 0 {
-      fail Impossible { part: :hole(index), reason: :box_too_small }
-    }
+    invariant total == request.outline.vertices + request.holes[..index].sum(done => done.vertices)
+    invariant 0 <= total <= max_vertices
+
+    part = Part.hole(index)
+    if refusal(hole, interior) is some(reason) { fail Impossible { part, reason } }
+    total += hole.vertices
+    if total > bounds.point_count() { fail Impossible { part, reason: :box_too_small } }
+    if total > max_vertices { fail Impossible { part, reason: :too_many_vertices } }
   }
 }
 
@@ -144,15 +165,21 @@ pub fn refusal(shape: Shape, bounds: Bounds) -> Reason? {
 fn may_hold_convex(bounds: Bounds, corners: Int) -> Bool {
   if corners > 2 * (min(bounds.width(), bounds.height()) + 1) { return false }
 
-  var left = corners, room = 2 * (bounds.width() + bounds.height()), length = 0
+  var left = corners, room = i128(2 * (bounds.width() + bounds.height())), length = 0
   while left > 0 and room >= 0 {
+    invariant 0 <= length and room + length <= 1 << 34
+    decreases room
+
     length += 1
     var directions = 0
     for x in 0..length {
+      invariant 0 <= directions <= 4 * x
+      invariant if x > 1 or x == length { directions >= 4 }
+
       if x.gcd(length) == 1 { directions += 4 }
     }
 
-    room -= min(left, directions) * length
+    room -= i128(min(left, directions)) * i128(length)
     left -= directions
   }
 

@@ -1,0 +1,37 @@
+// Requests whose counts are at the ends of their types.
+import polygons { Bounds, Impossible, Kind, Request, Shape, generate }
+
+const whole_grid = Bounds {
+  min_x: -2_147_483_648,
+  min_y: -2_147_483_648,
+  max_x: 2_147_483_647,
+  max_y: 2_147_483_647,
+}
+
+test "an outline that no memory could hold is refused" {
+  kind = each(Kind.all)
+  vertices = each(9_223_372_036_854_775_806, (1 << 56) + 2, 1 << 56, 1 << 48, (1 << 44) + 2)
+  request = Request { outline: Shape { kind, vertices }, bounds: whole_grid }
+  if kind == :convex {
+    expect generate(request, 1) fails Impossible { part: :outline, reason: :box_too_small }
+  } else {
+    expect generate(request, 1) fails Impossible { part: :outline, reason: :too_many_vertices }
+  }
+}
+
+test "so is one that's nearly all collinear corners" {
+  outline = Shape { kind: each(Kind.all), vertices: (1 << 56) + 4, collinear: 1 << 56 }
+  request = Request { outline, bounds: whole_grid }
+  expect generate(request, 1) fails Impossible { part: :outline, reason: :too_many_vertices }
+}
+
+test "the hole that takes the total past the limit is named" {
+  counts = each([4, Int.max_value(), Int.max_value()], [1 << 43, 1 << 43, 4])
+  request = Request {
+    outline: Shape { kind: :convex, vertices: 4 },
+    holes: counts.map(vertices => Shape { kind: :general, vertices }),
+    bounds: whole_grid,
+  }
+
+  expect generate(request, 1) fails Impossible { part: :hole(1), reason: :too_many_vertices }
+}
