@@ -1,5 +1,7 @@
 // A ring is a list of points, each joined to the next, and the last to the first. These functions
 // measure one, and don't assume that it's simple.
+part rings_lemmas
+
 import ./geometry { Point, Segment, cross, turn }
 
 // A vertex and its two neighbors.
@@ -79,6 +81,9 @@ pub fn twice_signed_area(ring: [Point]) -> i128 {
 // Says whether a ray from the point toward greater x crosses the edge. An edge includes its lower
 // end and not its upper one, so a ray through a vertex is counted properly.
 pub fn ray_crosses(point: Point, edge: Segment) -> Bool {
+  claim result == ray_hits(point, edge.from, edge.to)
+
+  proof ray_hits_by_side(point, edge.from, edge.to)
   if edge.from.y <= point.y < edge.to.y { return turn(edge.from, edge.to, point) > 0 }
   edge.to.y <= point.y < edge.from.y and turn(edge.from, edge.to, point) < 0
 }
@@ -100,7 +105,25 @@ pub spec fn shoelace(ring: [Point]) -> Int {
     .sum(i => ring[i].x * ring[(i + 1) % ring.size].y - ring[(i + 1) % ring.size].x * ring[i].y)
 }
 
+// The place that's s/q of the way along an edge.
+spec data Place { s: Int, q: Int }
+
+// This place on the edge from a to b is level with the point, and has a greater x. It's below the
+// edge's upper end.
+spec fn ray_hits_at(point: Point, a: Point, b: Point, place: Place) -> Bool {
+  Place { s, q } = place
+  x = (q - s) * a.x + s * b.x
+  y = (q - s) * a.y + s * b.y
+  q > 0 and 0 <= s <= q and y == q * point.y and x > q * point.x and y < q * max(a.y, b.y)
+}
+
+// The ray and the edge have a point in common, other than the edge's upper end.
+spec fn ray_hits(point: Point, a: Point, b: Point) -> Bool {
+  opaque
+  any place: Place { ray_hits_at(point, a, b, place) }
+}
+
 // The even-odd rule.
 pub spec fn is_inside(point: Point, ring: [Point]) -> Bool {
-  range_list(0, ring.size).count(i => ray_crosses(point, edge(ring, i))) % 2 == 1
+  range_list(0, ring.size).count(i => ray_hits(point, ring[i], ring[(i + 1) % ring.size])) % 2 == 1
 }
