@@ -143,3 +143,10 @@ pub spec fn has_no_contact(all_rings: [List<Point>]) -> Bool {
     }
   }
 }
+
+pub proof fn any_two_are_apart(all_rings: [List<Point>]) {
+  require has_no_contact(all_rings)
+  claim every r, one in all_rings {
+    every s, other in all_rings { r == s or rings.rings_are_apart(one, other) }
+  }
+}

@@ -36,3 +36,28 @@ proof fn common_point(line: Segment, one: Segment, other: Segment, places: Place
 proof fn boxes_separate(one: Segment, other: Segment) {
   claim if not one.bounds().overlaps(other.bounds()) { are_apart(one, other) }
 }
+
+// The segment reaches or crosses the line, and doesn't lie along it.
+pub spec fn straddles(segment: Segment, line: Segment) -> Bool {
+  a = cross(line.from, line.to, segment.from)
+  b = cross(line.from, line.to, segment.to)
+  a != b and (a <= 0 <= b or b <= 0 <= a)
+}
+
+pub proof fn straddling_segments_meet(one: Segment, other: Segment) {
+  claim if straddles(one, other) and straddles(other, one) { not are_apart(one, other) }
+
+  if straddles(one, other) and straddles(other, one) {
+    s = cross(other.from, other.to, one.from)
+    t = -cross(one.from, one.to, other.from)
+    q = s - cross(other.from, other.to, one.to)
+    prove q == t + cross(one.from, one.to, other.to)
+    prove (q - s) * one.from.x + s * one.to.x == (q - t) * other.from.x + t * other.to.x
+    prove (q - s) * one.from.y + s * one.to.y == (q - t) * other.from.y + t * other.to.y
+    if q > 0 {
+      prove meet_at(one, other, Places { s, t, q })
+    } else {
+      prove meet_at(one, other, Places { s: -s, t: -t, q: -q })
+    }
+  }
+}

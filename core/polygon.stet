@@ -1,7 +1,7 @@
 // The finished polygon. Only this module can make one, and it checks every one that it makes.
 import ./contact { has_no_contact }
 import ./geometry { Point }
-import ./rings { is_inside, shoelace }
+import ./rings { is_inside, ring_is_on_one_side, rings_are_apart, shoelace }
 
 // A ring that hasn't been checked yet. A star has a center.
 pub data Drawing { points: List<Point>, center: Point? = none }
@@ -53,6 +53,7 @@ pub fn assemble(take outer: Drawing, take inner: List<Drawing>) -> Polygon? {
   for hole in take inner { holes.push(try measure(hole)) }
 
   if not contact.is_free_of_contact(rings_of(outline, holes)) { return none }
+  proof contact.any_two_are_apart(rings_of(outline, holes))
   if not are_holes_placed(outline, holes) { return none }
   twice_area = outline.twice_area - holes.sum(hole => hole.twice_area)
   Polygon { outline, holes, twice_area }
@@ -89,23 +90,48 @@ fn rings_of(outline: Outline, holes: [Outline]) -> List<List<Point>> {
 
 // No edges meet, so a whole hole is on the same side of another ring as its first point is.
 fn are_holes_placed(outline: Outline, holes: [Outline]) -> Bool {
+  proved require holes_are_clear(outline, holes)
   claim if result { holes_are_placed(outline, holes) }
 
   for i, hole in holes {
+    invariant every done in 0..i { hole_is_placed(outline, holes, done) }
+
     if not rings.encloses(outline.points, hole.points[0]) { return false }
+    proof ring_is_on_one_side(hole.points, outline.points)
     for j, other in holes {
-      if i != j and rings.encloses(other.points, hole.points[0]) { return false }
+      invariant every done in 0..j { i == done or is_outside(hole, holes[done]) }
+
+      if i == j { continue }
+      if rings.encloses(other.points, hole.points[0]) { return false }
+      proof ring_is_on_one_side(hole.points, other.points)
     }
   }
 
   true
 }
 
-spec fn holes_are_placed(outline: Outline, holes: [Outline]) -> Bool {
+// No hole's edge meets one of the outline, or of another hole.
+spec fn holes_are_clear(outline: Outline, holes: [Outline]) -> Bool {
   every i, hole in holes {
-    is_inside(hole.points[0], outline.points)
-      and every j, other in holes { i == j or not is_inside(hole.points[0], other.points) }
+    rings_are_apart(hole.points, outline.points)
+      and every j, other in holes { i == j or rings_are_apart(hole.points, other.points) }
   }
+}
+
+// Every vertex of every hole is inside the outline, and outside every other hole.
+spec fn holes_are_placed(outline: Outline, holes: [Outline]) -> Bool {
+  every index in 0..holes.size { hole_is_placed(outline, holes, index) }
+}
+
+spec fn hole_is_placed(outline: Outline, holes: [Outline], index: Int) -> Bool {
+  require 0 <= index < holes.size
+
+  (every point in holes[index].points { is_inside(point, outline.points) })
+    and every j, other in holes { index == j or is_outside(holes[index], other) }
+}
+
+spec fn is_outside(hole: Outline, other: Outline) -> Bool {
+  every point in hole.points { not is_inside(point, other.points) }
 }
 
 // Neighboring edges share their corner and nothing else, and no edge has zero length.

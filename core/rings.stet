@@ -2,7 +2,7 @@
 // measure one, and don't assume that it's simple.
 part rings_lemmas
 
-import ./geometry { Point, Segment, cross, turn }
+import ./geometry { Point, Segment, are_apart, cross, straddling_segments_meet, turn }
 
 // A vertex and its two neighbors.
 pub data Corner { before: Point, at: Point, after: Point }
@@ -123,7 +123,27 @@ spec fn ray_hits(point: Point, a: Point, b: Point) -> Bool {
   any place: Place { ray_hits_at(point, a, b, place) }
 }
 
+// How many of the ring's first few edges the ray hits.
+spec fn hits(point: Point, ring: [Point], edges: Int) -> Int {
+  require 0 <= edges <= ring.size
+
+  range_list(0, edges).count(i => ray_hits(point, ring[i], ring[(i + 1) % ring.size]))
+}
+
 // The even-odd rule.
 pub spec fn is_inside(point: Point, ring: [Point]) -> Bool {
-  range_list(0, ring.size).count(i => ray_hits(point, ring[i], ring[(i + 1) % ring.size])) % 2 == 1
+  opaque
+  hits(point, ring, ring.size) % 2 == 1
+}
+
+// No edge of one ring has a point in common with an edge of the other.
+pub spec fn rings_are_apart(one: [Point], other: [Point]) -> Bool {
+  every i in 0..one.size {
+    every j in 0..other.size {
+      are_apart(
+        Segment { from: one[i], to: one[(i + 1) % one.size] },
+        Segment { from: other[j], to: other[(j + 1) % other.size] },
+      )
+    }
+  }
 }
