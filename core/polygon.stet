@@ -1,7 +1,9 @@
 // The finished polygon. Only this module can make one, and it checks every one that it makes.
 import ./contact { has_no_contact }
 import ./geometry { Point }
-import ./rings { is_inside, ring_is_on_one_side, rings_are_apart, shoelace }
+import ./rings {
+  corner_at, is_inside, lies_between, ring_is_on_one_side, rings_are_apart, shoelace, turn_at,
+}
 
 // A ring that hasn't been checked yet. A star has a center.
 pub data Drawing { points: List<Point>, center: Point? = none }
@@ -66,7 +68,7 @@ fn measure(take drawing: Drawing) -> Outline? {
   Drawing { points, center } = take drawing
   signed = rings.twice_signed_area(points)
   if points.size < 3 or signed == 0 { return none }
-  if rings.count_corners(points, corner => corner.bend() == 0 and corner.advance() <= 0) > 0 {
+  if rings.count_corners(points, corner => corner.bend() == 0 and not corner.is_straight()) > 0 {
     return none
   }
 
@@ -136,16 +138,14 @@ spec fn is_outside(hole: Outline, other: Outline) -> Bool {
 
 // Neighboring edges share their corner and nothing else, and no edge has zero length.
 spec fn never_doubles_back(ring: [Point]) -> Bool {
-  every i in 0..ring.size {
-    rings.corner(ring, i).bend() != 0 or rings.corner(ring, i).advance() > 0
-  }
+  every i in 0..ring.size { turn_at(ring, i) != 0 or lies_between(corner_at(ring, i)) }
 }
 
 // An inward corner turns right in a counterclockwise ring, and left in a clockwise one.
 spec fn turns_against_travel(ring: [Point]) -> Int {
   if shoelace(ring) > 0 {
-    range_list(0, ring.size).count(i => rings.corner(ring, i).bend() < 0)
+    range_list(0, ring.size).count(i => turn_at(ring, i) < 0)
   } else {
-    range_list(0, ring.size).count(i => rings.corner(ring, i).bend() > 0)
+    range_list(0, ring.size).count(i => turn_at(ring, i) > 0)
   }
 }

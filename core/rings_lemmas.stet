@@ -1,4 +1,4 @@
-// Why the exact tests on a ring agree with their definitions.
+// Why one ray's crossings show where a whole ring lies.
 part of rings
 
 // The edge spans the point's height, and passes on the side of greater x.
