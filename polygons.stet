@@ -7,6 +7,7 @@
 pub module
 
 import random
+import ./core/conformance
 import ./core/geometry
 import ./core/polygon
 import ./core/request as asked
@@ -33,8 +34,9 @@ pub type OutOfAttempts = asked.OutOfAttempts
 // Returns a polygon that meets the request in full, or fails with Impossible or OutOfAttempts. The
 // same request and seed give the same result.
 pub fn generate(request: Request, seed: Int) -> Polygon fails Impossible | OutOfAttempts {
-  claim if succeeds { asked.has_counts_and_bounds(request, result) }
+  claim if succeeds { conformance.meets(request, result) }
   claim attempt.calls.size <= request.attempts
+  claim if fails Impossible(_) { attempt never called }
   claim if fails OutOfAttempts(_) { attempt.calls.size == request.attempts }
 
   asked.refuse_if_impossible(request)
@@ -63,6 +65,9 @@ fn attempt(request: Request, edit rng: random.Rng) -> Polygon {
 
   // A bad drawing would be a bug, which another attempt would only hide.
   made = polygon.assemble(outer, inner) else panic("an invalid polygon was drawn")
-  if not asked.is_met(request, made) { panic("a polygon was drawn that doesn't meet the request") }
+  if not conformance.is_met(request, made) {
+    panic("a polygon was drawn that doesn't meet the request")
+  }
+
   made
 }

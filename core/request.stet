@@ -1,7 +1,5 @@
 // What a caller can ask for, and which requests can be seen to be impossible without trying.
-import ./geometry { Bounds, Point, turn }
-import ./polygon { Polygon }
-import ./rings
+import ./geometry { Bounds }
 
 pub type Kind =
   | convex        // It has no inward corner.
@@ -184,56 +182,4 @@ fn may_hold_convex(bounds: Bounds, corners: Int) -> Bool {
   }
 
   room >= 0
-}
-
-// Says whether a polygon is what was asked for.
-pub fn is_met(request: Request, made: Polygon) -> Bool {
-  claim if result { has_counts_and_bounds(request, made) }
-
-  if made.holes.size != request.holes.size { return false }
-  for index, hole in made.holes {
-    if not is_as_asked(request.holes[index], hole.points.reversed(), hole.center, request.bounds) {
-      return false
-    }
-  }
-
-  is_as_asked(request.outline, made.outline.points, made.outline.center, request.bounds)
-}
-
-// Every outline has the number of vertices that was asked for, and they're all in the box.
-pub spec fn has_counts_and_bounds(request: Request, made: Polygon) -> Bool {
-  made.outline.points.size == request.outline.vertices
-    and (every point in made.outline.points { request.bounds.contains(point) })
-    and made.holes.size == request.holes.size
-    and every index, hole in made.holes {
-      hole.points.size == request.holes[index].vertices
-        and every point in hole.points { request.bounds.contains(point) }
-    }
-}
-
-// The ring has to be valid, and counterclockwise.
-fn is_as_asked(shape: Shape, ring: [Point], center: Point?, bounds: Bounds) -> Bool {
-  claim if result {
-    ring.size == shape.vertices and every point in ring { bounds.contains(point) }
-  }
-
-  ring.size == shape.vertices
-    and ring.all(point => bounds.contains(point))
-    and rings.count_corners(ring, corner => corner.is_straight()) == shape.collinear
-    and rings.count_corners(ring, corner => corner.is_nearly_straight()) >= shape.nearly_collinear
-    and rings.count_corners(ring, corner => corner.is_needle()) >= shape.needles
-    and is_of_kind(shape.kind, ring, center)
-}
-
-fn is_of_kind(kind: Kind, ring: [Point], center: Point?) -> Bool {
-  match kind {
-    :convex => rings.count_corners(ring, corner => corner.bend() < 0) == 0
-    :star => center is some(point)
-      and rings.count_corners(ring, corner => turn(corner.at, corner.after, point) <= 0) == 0
-    :right_angled => rings.count_corners(
-      ring,
-      corner => corner.at.x != corner.after.x and corner.at.y != corner.after.y,
-    ) == 0
-    :general => true
-  }
 }
