@@ -1,8 +1,9 @@
 // The last check, which is that a valid polygon is also the one that was asked for.
-import ./geometry { Bounds, Point, cross, turn }
+import ./geometry { Bounds, Point }
 import ./polygon { Outline, Polygon }
 import ./request { Kind, Request, Shape }
 import ./rings { corner_at, is_nearly_collinear, is_needle_tip, lies_between, shoelace, turn_at }
+import ./sight
 
 pub fn is_met(wanted: Request, made: Polygon) -> Bool {
   claim if result { meets(wanted, made) }
@@ -53,25 +54,13 @@ fn is_of_kind(kind: Kind, outline: Outline) -> Bool {
   ring = outline.points
   match kind {
     :convex => outline.inward_corners == 0
-    :star => outline.center is some(center) and is_on_inner_side(center, ring)
+    :star => outline.center is some(center) and sight.can_see_all(center, ring)
     :right_angled => rings.count_corners(
       ring,
       corner => corner.at.x != corner.after.x and corner.at.y != corner.after.y,
     ) == 0
     :general => true
   }
-}
-
-fn is_on_inner_side(center: Point, ring: [Point]) -> Bool {
-  claim result == faces_every_edge(center, ring)
-
-  is_counterclockwise = rings.twice_signed_area(ring) > 0
-  for index in 0..ring.size {
-    side = turn(center, ring[index], ring[rings.next_index(ring, index)])
-    if side == 0 or (side > 0) != is_counterclockwise { return false }
-  }
-
-  true
 }
 
 // The outline and each hole are all that the request says.
@@ -108,17 +97,10 @@ spec fn has_kind(kind: Kind, outline: Outline) -> Bool {
     :convex => every i in 0..ring.size {
       if shoelace(ring) > 0 { turn_at(ring, i) >= 0 } else { turn_at(ring, i) <= 0 }
     }
-    :star => outline.center is some(center) and faces_every_edge(center, ring)
+    :star => outline.center is some(center) and sight.sees_all(center, ring)
     :right_angled => every i, point in ring {
       point.x == ring[(i + 1) % ring.size].x or point.y == ring[(i + 1) % ring.size].y
     }
     :general => true
-  }
-}
-
-spec fn faces_every_edge(center: Point, ring: [Point]) -> Bool {
-  every i in 0..ring.size {
-    side = cross(center, ring[i], ring[(i + 1) % ring.size])
-    if shoelace(ring) > 0 { side > 0 } else { side < 0 }
   }
 }

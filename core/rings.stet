@@ -209,13 +209,13 @@ spec fn ray_hits_at(point: Point, a: Point, b: Point, place: Place) -> Bool {
 }
 
 // The ray and the edge have a point in common, other than the edge's upper end.
-spec fn ray_hits(point: Point, a: Point, b: Point) -> Bool {
+pub spec fn ray_hits(point: Point, a: Point, b: Point) -> Bool {
   opaque
   any place: Place { ray_hits_at(point, a, b, place) }
 }
 
 // How many of the ring's first few edges the ray hits.
-spec fn hits(point: Point, ring: [Point], edges: Int) -> Int {
+pub spec fn hits(point: Point, ring: [Point], edges: Int) -> Int {
   require 0 <= edges <= ring.size
 
   range_list(0, edges).count(i => ray_hits(point, ring[i], ring[(i + 1) % ring.size]))

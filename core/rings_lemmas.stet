@@ -7,7 +7,7 @@ spec fn passes_beside(point: Point, a: Point, b: Point) -> Bool {
     or (b.y <= point.y < a.y and cross(a, b, point) < 0)
 }
 
-proof fn ray_hits_by_side(point: Point, a: Point, b: Point) {
+pub proof fn ray_hits_by_side(point: Point, a: Point, b: Point) {
   claim ray_hits(point, a, b) == passes_beside(point, a, b)
 
   if passes_beside(point, a, b) {

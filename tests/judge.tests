@@ -96,21 +96,8 @@ fn is_of_kind(shape: Shape, ring: [Point], center: Point?) -> Bool {
   edges = List.filled_by(ring.size, i => (ring[i], ring[(i + 1) % ring.size]))
   match shape.kind {
     :convex => edges.all(((a, b)) => ring.all(point => plain.cross(a, b, point) >= 0))
-    :star => center is some(point) and sees_every_vertex(point, ring)
+    :star => center is some(point) and plain.sees_every_vertex(point, ring)
     :right_angled => edges.all(((a, b)) => a.x == b.x or a.y == b.y)
     :general => true
   }
-}
-
-// The line of sight to each vertex starts inside, and meets no edge but the vertex's own two.
-fn sees_every_vertex(center: Point, ring: [Point]) -> Bool {
-  for i, a in ring {
-    b = ring[(i + 1) % ring.size]
-    if plain.lies_on(center, a, b) { return false }
-    if ring.any(point => point != a and point != b and plain.segments_meet(center, point, a, b)) {
-      return false
-    }
-  }
-
-  plain.is_inside(center, ring)
 }

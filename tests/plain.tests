@@ -72,3 +72,16 @@ pub fn has_contact(rings: [List<Point>]) -> Bool {
 
   false
 }
+
+// The line of sight to each vertex starts inside, and meets no edge but the vertex's own two.
+pub fn sees_every_vertex(center: Point, ring: [Point]) -> Bool {
+  for i, a in ring {
+    b = ring[(i + 1) % ring.size]
+    if lies_on(center, a, b) { return false }
+    if ring.any(point => point != a and point != b and segments_meet(center, point, a, b)) {
+      return false
+    }
+  }
+
+  is_inside(center, ring)
+}
