@@ -36,6 +36,7 @@ pub type OutOfAttempts = asked.OutOfAttempts
 pub fn generate(request: Request, seed: Int) -> Polygon fails Impossible | OutOfAttempts {
   claim if succeeds { conformance.meets(request, result) }
   claim attempt.calls.size <= request.attempts
+  claim if fails Impossible(why) { asked.is_fair(request, why) }
   claim if fails Impossible(_) { attempt never called }
   claim if fails OutOfAttempts(_) { attempt.calls.size == request.attempts }
 

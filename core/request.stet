@@ -93,6 +93,7 @@ pub const max_vertices = 1 << 44
 pub fn refuse_if_impossible(request: Request) {
   claim never panics
   claim terminates
+  claim if fails Impossible(why) { is_fair(request, why) }
   claim if succeeds {
     request.outline.vertices >= 3
       and (every hole in request.holes { hole.vertices >= 3 })
@@ -134,6 +135,10 @@ fn without_border(bounds: Bounds) -> Bounds {
 
 // Returns a reason only if the shape could never be drawn in the box.
 pub fn refusal(shape: Shape, bounds: Bounds) -> Reason? {
+  claim if result is some(reason) {
+    applies(reason, shape, bounds.max_x - bounds.min_x, bounds.max_y - bounds.min_y)
+  }
+
   if shape.nearly_collinear > 0 and shape.kind == :right_angled { return :wrong_kind_for_feature }
   if shape.needles > 0 and shape.kind != :general { return :wrong_kind_for_feature }
   if shape.vertices < 3 + feature_count(shape) { return :too_few_corners }
@@ -182,4 +187,44 @@ fn may_hold_convex(bounds: Bounds, corners: Int) -> Bool {
   }
 
   room >= 0
+}
+
+// The reason is true of the part that's named. A hole has the box less its border, and its vertices
+// are counted together with those of the outline and the holes before it.
+pub spec fn is_fair(request: Request, why: Impossible) -> Bool {
+  width = request.bounds.max_x - request.bounds.min_x
+  height = request.bounds.max_y - request.bounds.min_y
+  match why.part {
+    :outline => applies(why.reason, request.outline, width, height)
+    :hole(index) => {
+      if index >= request.holes.size { return false }
+      total = request.outline.vertices + request.holes[..index + 1].sum(hole => hole.vertices)
+      applies(why.reason, request.holes[index], width - 2, height - 2)
+        or (why.reason == :box_too_small and total > (width + 1) * (height + 1))
+        or (why.reason == :too_many_vertices and total > 1 << 44)
+    }
+  }
+}
+
+spec fn applies(reason: Reason, shape: Shape, width: Int, height: Int) -> Bool {
+  Shape { kind, vertices, collinear, nearly_collinear, needles } = shape
+  turning = vertices - collinear
+  ordinary = turning - nearly_collinear - needles
+  spare_edges = ordinary - nearly_collinear - needles
+  is_strip = width <= 1 or height <= 1
+  match reason {
+    :too_few_corners => ordinary < 3
+    :odd_corners => kind == :right_angled and turning % 2 != 0
+    :wrong_kind_for_feature =>
+      (kind == :right_angled and nearly_collinear > 0) or (kind != :general and needles > 0)
+    :too_many_features => spare_edges < 0 or (spare_edges == 0 and collinear > 0)
+    :too_many_vertices => vertices > 1 << 44
+    :box_too_small => width <= 0
+      or height <= 0
+      or vertices > (width + 1) * (height + 1)
+      or (kind == :star and is_strip)
+      or (kind == :right_angled and is_strip and turning > 4)
+      // How many convex corners fit is left to the tests.
+      or kind == :convex
+  }
 }
