@@ -32,8 +32,9 @@ pub type Reason = asked.Reason
 pub type OutOfAttempts = asked.OutOfAttempts
 
 // Returns a polygon that meets the request in full, or fails with Impossible or OutOfAttempts. The
-// same request and seed give the same result.
-pub fn generate(request: Request, seed: Int) -> Polygon fails Impossible | OutOfAttempts {
+// same request and seed give the same result, since it uses nothing else.
+pub fn generate(request: Request, seed: Int) -> Polygon fails Impossible | OutOfAttempts
+    uses nothing {
   claim if succeeds { conformance.meets(request, result) }
   claim attempt.calls.size <= request.attempts
   claim if fails Impossible(why) { asked.is_fair(request, why) }

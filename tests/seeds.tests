@@ -1,0 +1,91 @@
+// The same request and seed give the same result.
+import polygons { Bounds, Kind, Outline, Request, Shape, generate }
+
+// Describes all that a caller can see of a result, or of a failure.
+fn outcome(request: Request, seed: Int) -> Text {
+  polygon = generate(request, seed) catch problem { return "failed: {problem}" }
+  outlines: List<Outline> = [polygon.outline] + polygon.holes
+  "made: {polygon.twice_area} {outlines.map(describe).join("; ")}"
+}
+
+fn describe(outline: Outline) -> Text {
+  points = outline.points.map(point => "{point.x},{point.y}").join(" ")
+  center = if outline.center is some(point) { "{point.x},{point.y}" } else { "none" }
+  "{points} {outline.twice_area} {outline.inward_corners} {center}"
+}
+
+fn with_every_feature(kind: Kind, vertices: Int) -> Shape {
+  Shape {
+    kind,
+    vertices,
+    collinear: 4,
+    nearly_collinear: if kind == :right_angled { 0 } else { 2 },
+    needles: if kind == :general { 2 } else { 0 },
+  }
+}
+
+fn with_every_hole(kind: Kind, vertices: Int) -> Request {
+  Request {
+    outline: with_every_feature(kind, vertices),
+    holes: Kind.all.map(hole_kind => with_every_feature(hole_kind, 20)),
+    bounds: Bounds { min_x: -70_000, min_y: 500, max_x: 30_000, max_y: 80_000 },
+  }
+}
+
+test "a seed repeats a polygon with holes and features, whatever is drawn in between" (
+  kind: Kind,
+  is_large: Bool,
+  seed: Int,
+) {
+  request = with_every_hole(kind, if is_large { 300 } else { 20 })
+  first = outcome(request, seed)
+  expect first.starts_with("made")
+  expect outcome(request, seed +% 1) != first
+  expect outcome(request, seed) == first
+}
+
+test "a seed repeats a result that took several attempts, and a failure" {
+  request = each(
+    Request { outline: Shape { kind: :convex, vertices: 48 }, bounds: Bounds.sized(49, 49) },
+    Request {
+      outline: Shape { kind: :general, vertices: 8, collinear: 1 },
+      holes: List.filled(3, Shape { kind: :star, vertices: 4 }),
+      bounds: Bounds.sized(16, 16),
+    },
+  )
+
+  var retried = 0
+  for seed in 0..40 {
+    once = outcome(Request { ..request, attempts: 1 }, seed)
+    in_full = outcome(request, seed)
+    expect outcome(Request { ..request, attempts: 1 }, seed) == once
+    expect outcome(request, seed) == in_full
+    if once.starts_with("failed") and in_full.starts_with("made") { retried += 1 }
+  }
+
+  expect retried > 0
+}
+
+test "every bit of the seed counts" {
+  request = with_every_hole(:convex, 20)
+  seeds = List.filled_by(63, bit => 1 << bit) + [Int.min_value(), 0]
+  expect Set.of(seeds.map(seed => outcome(request, seed))).size == 65
+}
+
+fn fingerprint(kind: Kind) -> Int {
+  var hash = 0
+  for byte in outcome(with_every_hole(kind, 300), 7).bytes {
+    hash = (hash * 257 + Int(byte)) % 1_000_000_007
+  }
+
+  hash
+}
+
+// These were recorded in another run, so they catch what differs between runs or machines. A change
+// that's meant to draw other polygons should record them again.
+test fingerprint {
+  :convex       => 507502678
+  :star         => 93185913
+  :right_angled => 154256718
+  :general      => 738042491
+}
