@@ -190,3 +190,12 @@ test "a convex polygon may have two corners in every row of a long box" {
     )
   }
 }
+
+test "the limit on vertices allows 2^44, with or without holes, and no more" {
+  holes = List.filled(each(0, 2), Shape { kind: :general, vertices: 3 })
+  outline = Shape { kind: :general, vertices: (1 << 44) - 3 * holes.size }
+  var request = Request { outline, holes, bounds: Bounds.sized(high, high) }
+  expect refuse_if_impossible(request) succeeds
+  request.outline.vertices += 1
+  expect refuse_if_impossible(request) fails Impossible { reason: :too_many_vertices, .. }
+}

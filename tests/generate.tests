@@ -44,6 +44,13 @@ test "a seed repeats its polygon, and other seeds give others" {
   expect Set.of(List.filled_by(50, seed => generate(request, seed).outline.points)).size == 50
 }
 
+// Convex shapes alone would meet every claim about these kinds.
+test "stars and general polygons have dents, and not always as many" {
+  request = plain_request(each(Kind.star, Kind.general), 20, 300, 200)
+  dents = List.filled_by(50, seed => generate(request, seed).outline.inward_corners)
+  expect dents.count(count => count > 0) >= 45 and Set.of(dents).size >= 3
+}
+
 test "an impossible request says why" {
   kind = each(Kind.all)
   for vertices in [Int.min_value(), 0, 2] {

@@ -85,6 +85,26 @@ test "a hole that's never placed is named" {
   expect generate(request, 1) fails OutOfAttempts { part: :hole(0), attempts: 100 }
 }
 
+// Holes are placed largest first. A triangle's edges in this box have fewer than 300 grid points.
+test "it's named by its place in the request, and not by when it was tried" {
+  at = each(0..3)
+  var holes = List.filled(2, Shape { kind: :convex, vertices: 3 })
+  holes.insert(at, Shape { kind: :convex, vertices: 303, collinear: 300 })
+  request = Request {
+    outline: Shape { kind: :convex, vertices: 12 },
+    holes,
+    bounds: Bounds.sized(99, 99),
+    attempts: 2,
+  }
+
+  _ = generate(request, 1) catch OutOfAttempts(problem) {
+    expect problem == OutOfAttempts { part: :hole(at), attempts: 2 }
+    return
+  }
+
+  panic("that hole can't be drawn")
+}
+
 test "failures explain themselves" {
   expect "{Impossible { part: :hole(2), reason: :box_too_small }}"
     == "hole 2 is impossible: the box is too small for it"
