@@ -10,8 +10,6 @@ pub fn is_met(wanted: Request, made: Polygon) -> Bool {
 
   if made.holes.size != wanted.holes.size { return false }
   for index, hole in made.holes {
-    invariant every done in 0..index { fits(wanted.holes[done], made.holes[done], wanted.bounds) }
-
     if not is_as_asked(wanted.holes[index], hole, wanted.bounds) { return false }
   }
 

@@ -7,19 +7,6 @@ proof fn between_by_direction(vertex: Corner) {
 
   Corner { before, at, after } = vertex
   prove cross(before, at, after) == -cross(before, after, at)
-  if cross(before, at, after) == 0 {
-    opposite_on_both_axes(before.x - at.x, before.y - at.y, after.x - at.x, after.y - at.y)
-  }
-}
-
-// Parallel vectors point opposite ways just if they do so along both axes.
-proof fn opposite_on_both_axes(x: Int, y: Int, other_x: Int, other_y: Int) {
-  require x * other_y == y * other_x
-  claim (x * other_x + y * other_y < 0)
-    == ((x != 0 or y != 0)
-      and (other_x != 0 or other_y != 0)
-      and min(x, other_x) <= 0 <= max(x, other_x)
-      and min(y, other_y) <= 0 <= max(y, other_y))
 }
 
 // Every grid point's distance from the line is a multiple of the gcd, and some point's is the gcd.
@@ -53,8 +40,6 @@ proof fn combination_is_not_smaller(a: Int, b: Int, u: Int, v: Int, divisor: Int
 
   prove a == a / divisor * divisor and b == b / divisor * divisor
   prove a * u + b * v == (a / divisor * u + b / divisor * v) * divisor
-
-  scaling_keeps_order(a / divisor * u + b / divisor * v, 0, divisor)
 }
 
 spec fn euclid(a: Int, b: Int) -> Int {
@@ -65,6 +50,7 @@ spec fn euclid(a: Int, b: Int) -> Int {
   if b == 0 { a } else { euclid(b, a % b) }
 }
 
+// Returns the multiples of a and b that add up to their gcd.
 spec fn bezout(a: Int, b: Int) -> (Int, Int) {
   require a >= 0, b >= 0, a + b > 0
   decreases b

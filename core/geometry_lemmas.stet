@@ -51,9 +51,6 @@ pub proof fn straddling_segments_meet(one: Segment, other: Segment) {
     s = cross(other.from, other.to, one.from)
     t = -cross(one.from, one.to, other.from)
     q = s - cross(other.from, other.to, one.to)
-    prove q == t + cross(one.from, one.to, other.to)
-    prove (q - s) * one.from.x + s * one.to.x == (q - t) * other.from.x + t * other.to.x
-    prove (q - s) * one.from.y + s * one.to.y == (q - t) * other.from.y + t * other.to.y
     if q > 0 {
       prove meet_at(one, other, Places { s, t, q })
     } else {

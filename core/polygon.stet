@@ -99,6 +99,8 @@ fn are_holes_placed(outline: Outline, holes: [Outline]) -> Bool {
     invariant every done in 0..i { hole_is_placed(outline, holes, done) }
 
     if not rings.encloses(outline.points, hole.points[0]) { return false }
+
+    // The rest of the hole follows its first point.
     proof ring_is_on_one_side(hole.points, outline.points)
     for j, other in holes {
       invariant every done in 0..j { i == done or is_outside(hole, holes[done]) }

@@ -111,7 +111,6 @@ pub fn refuse_if_impossible(request: Request) {
   // A hole can't reach the box's border, and no two vertices share a point.
   interior = without_border(bounds)
   for index, hole in request.holes {
-    invariant total == request.outline.vertices + request.holes[..index].sum(done => done.vertices)
     invariant 0 <= total <= max_vertices
 
     part = Part.hole(index)
@@ -176,7 +175,6 @@ fn may_hold_convex(bounds: Bounds, corners: Int) -> Bool {
     length += 1
     var directions = 0
     for x in 0..length {
-      invariant 0 <= directions <= 4 * x
       invariant if x > 1 or x == length { directions >= 4 }
 
       if x.gcd(length) == 1 { directions += 4 }

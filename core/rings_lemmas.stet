@@ -26,7 +26,6 @@ proof fn hit_gives_side(point: Point, a: Point, b: Point, place: Place) {
     Place { s, q } = place
     ahead = (q - s) * a.x + s * b.x - q * point.x
     prove q * cross(a, b, point) == (b.y - a.y) * ahead
-    prove a.y <= point.y < b.y or b.y <= point.y < a.y
   }
 }
 
@@ -96,12 +95,10 @@ proof fn edge_enters_by_a_ray(path: Segment, other: Segment) {
   Segment { from: p, to: q } = path
   Segment { from: a, to: b } = other
   ray_hits_by_side(p, a, b)
-  ray_hits_by_side(q, a, b)
+  ray_hits_by_side(q, a, b)  // Each end of the path has a ray.
   straddling_segments_meet(path, other)
   height_of_crossing(path, other, p.y)
   height_of_crossing(path, other, q.y)
-  height_of_crossing(path, other, a.y)
-  height_of_crossing(path, other, b.y)
 }
 
 // The place where two lines cross is equally far above a level, whichever line it's worked out

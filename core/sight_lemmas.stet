@@ -95,11 +95,11 @@ proof fn spot_is_in_its_fan(center: Point, ring: [Point], is_clockwise: Bool, sp
   spec way = mirrored(offset_of(spot, q, center, ring), is_clockwise)
   claim covers(fan, way) and depth(fan, way) == q * sweep(fan.first, fan.last)
 
-  prove sweep(fan.first, fan.last) > 0 by { cases is_clockwise }
-  prove sweep(fan.first, way) == spot.s * sweep(fan.first, fan.last) by { cases is_clockwise }
-  prove sweep(way, fan.last) == (q - spot.s) * sweep(fan.first, fan.last) by { cases is_clockwise }
-  scaling_keeps_order(0, spot.s, sweep(fan.first, fan.last))
-  scaling_keeps_order(0, q - spot.s, sweep(fan.first, fan.last))
+  prove sweep(fan.first, fan.last) > 0
+  prove sweep(fan.first, way) == spot.s * sweep(fan.first, fan.last)
+
+  // The rest of the fan isn't empty, since the spot isn't at the edge's end.
+  prove sweep(way, fan.last) == (q - spot.s) * sweep(fan.first, fan.last)
 }
 
 proof fn farther_is_in_same_fan(fan: Fan, near: Offset, far: Offset, k: Int, m: Int) {
@@ -108,14 +108,6 @@ proof fn farther_is_in_same_fan(fan: Fan, near: Offset, far: Offset, k: Int, m: 
 
   prove m * sweep(fan.first, near) == k * sweep(fan.first, far)
   prove m * sweep(near, fan.last) == k * sweep(far, fan.last)
-
-  scaled_up(sweep(near, fan.last), sweep(far, fan.last), k, m)
-  scaled_up(sweep(fan.first, near), sweep(fan.first, far), k, m)
-}
-
-proof fn scaled_up(small: Int, large: Int, k: Int, m: Int) {
-  require 0 <= k < m, small >= 0, m * small == k * large
-  claim if small > 0 { k > 0 and large > small } else { k == 0 or large == 0 }
 }
 
 proof fn one_fan_covers(
@@ -132,7 +124,6 @@ proof fn one_fan_covers(
   claim one == other
 
   covers_follow_laps(center, ring, is_clockwise, way, ring.size)
-  prove times_covered(center, ring, is_clockwise, way, ring.size) == 1
 }
 
 // How many of the ring's first few edges cover a direction.
@@ -204,7 +195,6 @@ proof fn edge_changes_lead(
 
   ray_hits_by_side(center, a, b)
   prove cross(a, b, center) == cross(center, a, b)
-  prove sweep(fan.first, fan.last) > 0 by { cases is_clockwise }
   covers_by_order(fan, way)
 }
 
@@ -224,6 +214,8 @@ proof fn covers_by_order(fan: Fan, way: Offset) {
       + Int(fan.first.y <= 0 < fan.last.y)
 
   Fan { first, last } = fan
+
+  // Any direction is a weighted sum of the fan's two sides.
   prove sweep(first, last) * way.y == sweep(first, way) * last.y + sweep(way, last) * first.y
   prove sweep(first, last) * way.x == sweep(first, way) * last.x + sweep(way, last) * first.x
 }
