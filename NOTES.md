@@ -5,6 +5,8 @@
 - **Must a shape fill its bounding box?** It's taken to lie within the box, whose border it may touch.
 - **What is an inward corner of a hole?** It's taken to be a dent in the hole's own shape, so a convex hole has none.
 - **Which awkward features are wanted?** The spec names only holes and collinear corners, as examples. Nearly collinear corners and needles were added, since those are what break floating-point code.
+- **Should the cap on vertices be smaller?** The spec gives none, so only more than 2^44 in all are refused, which no memory could hold. A smaller count that's too much for the machine, at about 400 bytes a vertex, still ends the program.
+- **Should `Impossible` be only for shapes that can't exist?** It's taken to cover features that the package can't add, too. A star with a needle exists, and so does a shape whose corners are mostly nearly collinear, but both are refused.
 
 ## Rules that must always hold
 1. No outline crosses or touches itself.
@@ -14,6 +16,7 @@
 5. The area and the count of inward corners are exact.
 6. A request that isn't met within its attempt budget says so. I never get a lesser shape in its place.
 7. The same request and seed give me the same polygon.
+8. I'm never told that my box is too small for a shape that fits in it.
 
 ## Other rules
 - A star's center is a grid point strictly inside it, so a star needs a box of at least 2 by 2.
