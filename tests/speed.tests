@@ -1,0 +1,22 @@
+// A polygon takes about as long for each vertex, whatever sort of polygon it is.
+import polygons { Bounds, Request, Shape, generate }
+import tasks
+
+const side = 2_000_000_000
+
+// In a test, this limit is counted in calls and loop passes, so it's the same on every machine. A
+// plain polygon of these sizes uses at most a third of it.
+fn expect_quick(outline: Shape, height: Int, seed: Int) {
+  request = Request { outline, bounds: Bounds.sized(side, height) }
+  limits = tasks.Limits { cpu: :total(24us * outline.vertices) }
+  vertices = tasks.isolated(limits, f: () => generate(request, seed).outline.points.size)
+  expect vertices == outline.vertices
+}
+
+test "a rectangle with many collinear corners is quick" {
+  expect_quick(Shape { kind: :right_angled, vertices: 40_004, collinear: 40_000 }, side, 3)
+}
+
+test "a star in a thin box is quick" {
+  expect_quick(Shape { kind: :star, vertices: 40_000 }, 10, 5)
+}
