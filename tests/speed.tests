@@ -1,5 +1,5 @@
 // A polygon takes about as long for each vertex, whatever sort of polygon it is.
-import polygons { Bounds, Request, Shape, generate }
+import polygons { Bounds, Kind, Request, Shape, generate }
 import tasks
 
 const side = 2_000_000_000
@@ -19,4 +19,14 @@ test "a rectangle with many collinear corners is quick" {
 
 test "a star in a thin box is quick" {
   expect_quick(Shape { kind: :star, vertices: 40_000 }, 10, 5)
+}
+
+type Magnitude = Int where 1 <= it <= 15
+
+// From four corners turn to all of them, and the rest are collinear.
+test "any shape is quick" (kind: Kind, magnitude: Magnitude, seed: Int) {
+  set_time_limit(120s)
+  vertices = 2 + (1 << 15)
+  turning = 2 + (1 << magnitude)
+  expect_quick(Shape { kind, vertices, collinear: vertices - turning }, side, seed)
 }
