@@ -1,9 +1,11 @@
 // Finds out whether any edges of some rings cross or touch.
 //
 // Testing every pair would be too slow for a large polygon. So the edges are split by a line, and
-// each side is searched by itself. An edge that touches the line goes to both sides. The choice of
-// line only affects the speed.
-import ./geometry { Point, Segment, are_apart, line_separates }
+// each side is searched by itself. An edge that's partly on each side goes to both. The line itself
+// is part of the right side, so that edges which lie along it don't. The choice of line only
+// affects the speed.
+import random { Rng }
+import ./geometry { Point, Segment, are_apart, line_separates, turn }
 import ./rings
 
 // An edge runs from the vertex `start` of a ring to the vertex `end`.
@@ -56,10 +58,12 @@ fn are_all_clear(edges: [Edge]) -> Bool {
   decreases edges.size
   claim if result { all_clear(edges) }
 
-  if edges.size > few_edges {
-    line = dividing_line(edges)
-    left = edges.filter(edge => line.side_of(edge.segment) != :right)
-    right = edges.filter(edge => line.side_of(edge.segment) != :left)
+  // A sample can mislead, so others are tried for as long as that's cheaper than every pair.
+  var rng = random.new(edges.size)
+  for _ in 0..edges.size / few_edges {
+    line = dividing_line(edges, edit rng)
+    left = edges.filter(edge => reaches_left(edge.segment, line))
+    right = edges.filter(edge => reaches_right(edge.segment, line))
     if pairs(left.size) + pairs(right.size) < pairs(edges.size) * 99 / 100 {
       prove every one in edges {
         every other in edges {
@@ -79,6 +83,12 @@ fn are_all_clear(edges: [Edge]) -> Bool {
   is_each_pair_clear(edges)
 }
 
+fn reaches_left(segment: Segment, line: Segment) -> Bool {
+  turn(line.from, line.to, segment.from) > 0 or turn(line.from, line.to, segment.to) > 0
+}
+
+fn reaches_right(segment: Segment, line: Segment) -> Bool { line.side_of(segment) != :left }
+
 fn pairs(count: Size) -> i128 { i128(count) * i128(count - 1) / 2 }
 
 fn is_each_pair_clear(edges: [Edge]) -> Bool {
@@ -95,28 +105,36 @@ fn is_each_pair_clear(edges: [Edge]) -> Bool {
 
 // Picks a line that splits a sample of the edges evenly, and cuts few of them. Upright and level
 // lines suit most shapes, but a star's long spikes are only parted by a line along one of them.
-fn dividing_line(edges: [Edge]) -> Segment {
+fn dividing_line(edges: [Edge], edit rng: Rng) -> Segment {
   require edges.size >= sample_size
 
-  sample = List.filled_by(sample_size, i => edges[i * edges.size / sample_size].segment)
+  sample = List.filled_by(
+    sample_size,
+    i => edges[(i * edges.size + rng.below(edges.size)) / sample_size].segment,
+  )
+
   middle = sample_size / 2
   x = sample.map(segment => segment.from.x).sorted()[middle]
   y = sample.map(segment => segment.from.y).sorted()[middle]
+
+  // A line's direction decides which side gets the edges that lie along it.
   candidates = [
     Segment { from: Point { x, y: 0 }, to: Point { x, y: 1 } },
+    Segment { from: Point { x, y: 1 }, to: Point { x, y: 0 } },
     Segment { from: Point { x: 0, y }, to: Point { x: 1, y } },
+    Segment { from: Point { x: 1, y }, to: Point { x: 0, y } },
     sample[middle - 1],
     sample[middle],
     sample[middle + 1],
   ]
 
-  candidates.min_by(line => pairs_left(sample, line)) else panic("there are five candidates")
+  candidates.min_by(line => pairs_left(sample, line)) else panic("there are seven candidates")
 }
 
 // Counts the pairs that are still to be tested after a split.
 fn pairs_left(segments: [Segment], line: Segment) -> i128 {
-  pairs(segments.count(segment => line.side_of(segment) != :right))
-    + pairs(segments.count(segment => line.side_of(segment) != :left))
+  pairs(segments.count(segment => reaches_left(segment, line)))
+    + pairs(segments.count(segment => reaches_right(segment, line)))
 }
 
 spec fn all_clear(edges: [Edge]) -> Bool {
