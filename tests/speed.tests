@@ -21,6 +21,10 @@ test "a star in a thin box is quick" {
   expect_quick(Shape { kind: :star, vertices: 40_000 }, 10, 5)
 }
 
+test "a star with many nearly collinear corners is quick" {
+  expect_quick(Shape { kind: :star, vertices: 40_000, nearly_collinear: 10_000 }, side, 1)
+}
+
 type Magnitude = Int where 1 <= it <= 15
 
 // From four corners turn to all of them, and the rest are collinear.
