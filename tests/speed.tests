@@ -26,11 +26,21 @@ test "a star with many nearly collinear corners is quick" {
 }
 
 type Magnitude = Int where 1 <= it <= 15
+type Eighths = Int where 0 <= it <= 2
 
-// From four corners turn to all of them, and the rest are collinear.
-test "any shape is quick" (kind: Kind, magnitude: Magnitude, seed: Int) {
+// From four corners turn to all of them, and the rest are collinear. Up to a quarter of those that
+// turn are nearly collinear, and up to an eighth are needles.
+test "any shape is quick" (kind: Kind, magnitude: Magnitude, eighths: Eighths, seed: Int) {
   set_time_limit(120s)
   vertices = 2 + (1 << 15)
   turning = 2 + (1 << magnitude)
-  expect_quick(Shape { kind, vertices, collinear: vertices - turning }, side, seed)
+  outline = Shape {
+    kind,
+    vertices,
+    collinear: vertices - turning,
+    nearly_collinear: if kind == :right_angled { 0 } else { turning * eighths / 8 },
+    needles: if kind == :general { turning * eighths / 16 } else { 0 },
+  }
+
+  expect_quick(outline, side, seed)
 }
