@@ -14,15 +14,18 @@ const tries_per_edge = 6
 
 type Feature = nearly_collinear | needle
 
+// What keeps a bent edge clear of the others. A star's edges each have a wedge of their own around
+// its center, and only have to stay in it. They're too long for an index to tell apart.
+type Clearance = wedges(Point) | edges(BoxIndex<Segment>)
+
 type Work {
   ring: List<Point>,
   kind: Kind,
-  center: Point?,
   bounds: Bounds,
 
   // For each edge of the ring, the point that it has been bent through.
   bends: List<Point?>,
-  edges: BoxIndex<Segment>,
+  clearance: Clearance,
 }
 
 // Returns the ring with the shape's nearly collinear corners and needles, or none if too few of its
@@ -34,10 +37,13 @@ pub fn add(drawing: Drawing, shape: Shape, bounds: Bounds, edit rng: Rng) -> Lis
   var work = Work {
     ring,
     kind: shape.kind,
-    center: drawing.center,
     bounds,
     bends: List<Point?>.filled(ring.size, none),
-    edges: box_index.of_edges(ring, bounds, shape.vertices),
+    clearance: if drawing.center is some(center) {
+      :wedges(center)
+    } else {
+      :edges(box_index.of_edges(ring, bounds, shape.vertices))
+    },
   }
 
   // Needles need more room, so they get the first choice of edges.
@@ -72,9 +78,11 @@ fn Work.bend_edge(edit self, index: Int, feature: Feature, edit rng: Rng) -> Boo
     if not @can_bend(index, point, feature) { continue }
 
     @bends[index] = point
-    @edges.remove(edge.bounds(), edge)
-    for half in [Segment { from: edge.from, to: point }, Segment { from: point, to: edge.to }] {
-      @edges.add(half.bounds(), half)
+    if edit @clearance is :edges(edges) {
+      edges.remove(edge.bounds(), edge)
+      for half in [Segment { from: edge.from, to: point }, Segment { from: point, to: edge.to }] {
+        edges.add(half.bounds(), half)
+      }
     }
 
     return true
@@ -100,17 +108,16 @@ fn Work.can_bend(self, index: Int, point: Point, feature: Feature) -> Bool {
   after = @bends[next] else rings.edge(@ring, next).to
   bends = [turn(before, from, point), corner.bend(), turn(point, to, after)]
   if bends.any(bend => bend == 0 or (bend < 0 and @kind == :convex)) { return false }
-  if @center is some(center) and (turn(from, point, center) <= 0 or turn(point, to, center) <= 0) {
-    return false
+  match @clearance {
+    :wedges(center) => turn(from, point, center) > 0 and turn(point, to, center) > 0
+    :edges(edges) => is_clear(edges, from, point) and is_clear(edges, to, point)
   }
-
-  @is_clear(from, point) and @is_clear(to, point)
 }
 
 // Says whether a new edge from a vertex of the ring would meet no edge but that vertex's own.
-fn Work.is_clear(self, vertex: Point, point: Point) -> Bool {
+fn is_clear(edges: BoxIndex<Segment>, vertex: Point, point: Point) -> Bool {
   segment = Segment { from: vertex, to: point }
-  @edges.find(
+  edges.find(
     segment.bounds(),
     edge => edge.from != vertex and edge.to != vertex and edge.meets(segment),
   ) is none
