@@ -25,6 +25,10 @@ test "a star with many nearly collinear corners is quick" {
   expect_quick(Shape { kind: :star, vertices: 40_000, nearly_collinear: 10_000 }, side, 1)
 }
 
+test "a general polygon in a thin box is quick" {
+  expect_quick(Shape { kind: :general, vertices: 40_000 }, 10, 1)
+}
+
 type Magnitude = Int where 1 <= it <= 15
 type Eighths = Int where 0 <= it <= 2
 
