@@ -3,30 +3,32 @@ import polygons { Bounds, Kind, Request, Shape, generate }
 import tasks
 
 const side = 2_000_000_000
+const square = Bounds.sized(side, side)
+const strip = Bounds.sized(side, 10)
 
 // In a test, this limit is counted in calls and loop passes, so it's the same on every machine. A
 // plain polygon of these sizes uses at most a third of it.
-fn expect_quick(outline: Shape, height: Int, seed: Int) {
-  request = Request { outline, bounds: Bounds.sized(side, height) }
+fn expect_quick(outline: Shape, bounds: Bounds, seed: Int) {
+  request = Request { outline, bounds }
   limits = tasks.Limits { cpu: :total(24us * outline.vertices) }
   vertices = tasks.isolated(limits, f: () => generate(request, seed).outline.points.size)
   expect vertices == outline.vertices
 }
 
 test "a rectangle with many collinear corners is quick" {
-  expect_quick(Shape { kind: :right_angled, vertices: 40_004, collinear: 40_000 }, side, 3)
+  expect_quick(Shape { kind: :right_angled, vertices: 40_004, collinear: 40_000 }, square, 3)
 }
 
 test "a star in a thin box is quick" {
-  expect_quick(Shape { kind: :star, vertices: 40_000 }, 10, 5)
+  expect_quick(Shape { kind: :star, vertices: 40_000 }, strip, 5)
 }
 
 test "a star with many nearly collinear corners is quick" {
-  expect_quick(Shape { kind: :star, vertices: 40_000, nearly_collinear: 10_000 }, side, 1)
+  expect_quick(Shape { kind: :star, vertices: 40_000, nearly_collinear: 10_000 }, square, 1)
 }
 
 test "a general polygon in a thin box is quick" {
-  expect_quick(Shape { kind: :general, vertices: 40_000 }, 10, 1)
+  expect_quick(Shape { kind: :general, vertices: 40_000 }, strip, 1)
 }
 
 type Magnitude = Int where 1 <= it <= 15
@@ -46,5 +48,21 @@ test "any shape is quick" (kind: Kind, magnitude: Magnitude, eighths: Eighths, s
     needles: if kind == :general { turning * eighths / 16 } else { 0 },
   }
 
-  expect_quick(outline, side, seed)
+  expect_quick(outline, square, seed)
+}
+
+// A thin box has no room for many convex corners.
+type Dented = Kind where it != :convex
+type Doublings = Int where 0 <= it <= 8
+
+test "any shape is quick in a thin box, either way round" (
+  kind: Dented,
+  doublings: Doublings,
+  is_upright: Bool,
+  seed: Int,
+) {
+  set_time_limit(120s)
+  across = 10 << doublings
+  bounds = if is_upright { Bounds.sized(across, side) } else { Bounds.sized(side, across) }
+  expect_quick(Shape { kind, vertices: 32_000 }, bounds, seed)
 }
