@@ -8,6 +8,7 @@ import ../core/geometry { Bounds, Point, Segment, turn }
 import ../core/rings
 import ./box_index { BoxIndex }
 import ./scatter
+import ./tour { Tour }
 
 // How many times to move the vertices that are in line with their neighbors.
 const rounds = 60
@@ -18,10 +19,7 @@ type Link { low: Int, high: Int }
 // A point's id is its index in `points`.
 type Tangle {
   points: List<Point>,
-
-  // The ids in the order that the ring visits them, and each id's place in that order.
-  order: List<Int>,
-  places: List<Int>,
+  tour: Tour,
   edges: BoxIndex<Link>,
 
   // Any two edges that still have to be untangled include one of these.
@@ -39,7 +37,7 @@ pub fn draw(corners: Size, bounds: Bounds, edit rng: Rng) -> List<Point>? {
   var tangle = Tangle.new(points, bounds)
   for _ in 0..rounds {
     tangle.untangle()
-    var ring = tangle.order.map(id => tangle.points[id])
+    var ring = tangle.tour.list().map(id => tangle.points[id])
     if rings.count_corners(ring, corner => corner.bend() == 0) == 0 {
       if rings.twice_signed_area(ring) < 0 { ring.reverse() }
       return ring
@@ -80,8 +78,7 @@ fn Tangle.new(take points: List<Point>, bounds: Bounds) -> Tangle {
   boxes = List.filled_by(count, index => rings.edge(points, index).bounds())
   var tangle = Tangle {
     points,
-    order: List.filled_by(count, id => id),
-    places: List.filled_by(count, id => id),
+    tour: Tour.new(List.filled_by(count, id => id)),
     edges: BoxIndex<Link>.new(bounds, count, boxes),
     unchecked: [],
   }
@@ -113,17 +110,10 @@ fn Tangle.swap_ends(edit self, one: Int, other: Int) {
   @unlink(one)
   @unlink(other)
 
-  count = @order.size
+  count = @tour.size()
   forward = (other - one).floor_mod(count)
   (start, length) = if 2 * forward <= count { (one, forward) } else { (other, count - forward) }
-  var first = @after(start), last = (start + length) % count
-  for _ in 0..length / 2 {
-    @order.swap(first, last)
-    @places[@order[first]] = first
-    @places[@order[last]] = last
-    first = @after(first)
-    last = @before(last)
-  }
+  @tour.reverse(@after(start), length)
 
   @link(one)
   @link(other)
@@ -132,7 +122,7 @@ fn Tangle.swap_ends(edit self, one: Int, other: Int) {
 fn Tangle.move_vertex(edit self, place: Int, target: Point) {
   @unlink(@before(place))
   @unlink(place)
-  @points[@order[place]] = target
+  @points[@tour.id_at(place)] = target
   @link(@before(place))
   @link(place)
 }
@@ -150,15 +140,15 @@ fn Tangle.unlink(edit self, place: Int) {
 }
 
 fn Tangle.link_at(self, place: Int) -> Link {
-  from = @order[place]
-  to = @order[@after(place)]
+  from = @tour.id_at(place)
+  to = @tour.id_at(@after(place))
   Link { low: min(from, to), high: max(from, to) }
 }
 
 // Returns the place that an edge leaves from, or none if it isn't in the ring.
 fn Tangle.place_of(self, link: Link) -> Int? {
-  low = @places[link.low]
-  high = @places[link.high]
+  low = @tour.place_of(link.low)
+  high = @tour.place_of(link.high)
   if @after(low) == high { low } else if @after(high) == low { high } else { none }
 }
 
@@ -167,11 +157,11 @@ fn Tangle.segment(self, link: Link) -> Segment {
 }
 
 fn Tangle.after(self, place: Int) -> Int {
-  if place + 1 == @order.size { 0 } else { place + 1 }
+  if place + 1 == @tour.size() { 0 } else { place + 1 }
 }
 
 fn Tangle.before(self, place: Int) -> Int {
-  if place == 0 { @order.size - 1 } else { place - 1 }
+  if place == 0 { @tour.size() - 1 } else { place - 1 }
 }
 
 fn Link.shares_an_end(self, other: Link) -> Bool {
