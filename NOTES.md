@@ -5,8 +5,10 @@
 - **Must a shape fill its bounding box?** It's taken to lie within the box, whose border it may touch.
 - **What is an inward corner of a hole?** It's taken to be a dent in the hole's own shape, so a convex hole has none.
 - **Which awkward features are wanted?** The spec names only holes and collinear corners, as examples. Nearly collinear corners and needles were added, since those are what break floating-point code.
-- **Should the cap on vertices be smaller?** The spec gives none, so only more than 2^44 in all are refused, which no memory could hold. A smaller count that's too much for the machine, at about 400 bytes a vertex, still ends the program.
-- **Should `Impossible` be only for shapes that can't exist?** It's taken to cover features that the package can't add, too. A star with a needle exists, and so does a shape whose corners are mostly nearly collinear, but both are refused.
+- **Should the cap on vertices be smaller?** The spec gives none, so only more than 2^44 in all are refused, which no memory could hold. A smaller count that's too much for the machine, at about 400 bytes a vertex, still ends the program. A cap in the `Request` would make that a failure that a caller can catch.
+- **Should `Impossible` be only for shapes that can't exist?** It's taken to cover features that the package can't add, too. A star or a convex shape with a needle exists, as does a shape whose corners are mostly nearly collinear, but they're refused. So is a sliver triangle such as (0, 0), (10, 1), (21, 2), which geometry code is often tested on.
+- **Should more hopeless requests be refused at once?** Only simple limits are tested first, and any other request gets its whole budget. No general shape with more than four turns fits a box that's one step wide, yet asking for 2,000 takes 6 s to fail.
+- **Do many holes have to be quick in a very large outline?** They're taken not to, since placing and checking each hole costs time in proportion to the whole polygon. README.md has the figures.
 
 ## Rules that must always hold
 1. No outline crosses or touches itself.
