@@ -1,14 +1,8 @@
 # Notes
 
 ## Open questions
-- **Does the vertex count include the holes?** It's taken to be for one outline, and each hole has a count of its own. Collinear corners are part of the count, and aren't added to it.
-- **Must a shape fill its bounding box?** It's taken to lie within the box, whose border it may touch.
-- **What is an inward corner of a hole?** It's taken to be a dent in the hole's own shape, so a convex hole has none.
-- **Which awkward features are wanted?** The spec names only holes and collinear corners, as examples. Nearly collinear corners and needles were added, since those are what break floating-point code.
-- **Should the cap on vertices be smaller?** The spec gives none, so only more than 2^44 in all are refused, which no memory could hold. A smaller count that's too much for the machine, at about 400 bytes a vertex, still ends the program. A cap in the `Request` would make that a failure that a caller can catch.
-- **Should `Impossible` be only for shapes that can't exist?** It's taken to cover features that the package can't add, too. A star or a convex shape with a needle exists, as does a shape whose corners are mostly nearly collinear, but they're refused. So is a sliver triangle such as (0, 0), (10, 1), (21, 2), which geometry code is often tested on.
-- **Should more hopeless requests be refused at once?** Only simple limits are tested first, and any other request gets its whole budget. No general shape with more than four turns fits a box that's one step wide, yet asking for 2,000 takes 6 s to fail.
-- **Do many holes have to be quick in a very large outline?** They're taken not to, since placing and checking each hole costs time in proportion to the whole polygon. README.md has the figures.
+- **When is it that spots "couldn't be placed"?** Finding the tightest packing is too hard in general, so it's taken to mean that the search for them failed, as for a hole. Spots that only fit in a very tight arrangement may be missed, and the attempt then fails.
+- **Should a needle between collinear vertices be allowed with a clearance?** A needle is defined by its neighboring vertices. If those are collinear ones, its walls can be long and its corners far apart, so such a shape can keep a clearance. The package never draws one, and refuses every needle with a clearance, as it was asked to.
 
 ## Rules that must always hold
 1. No outline crosses or touches itself.
@@ -17,15 +11,23 @@
 4. I get the kind of shape, and the awkward features, that I asked for.
 5. The area and the count of inward corners are exact.
 6. A request that isn't met within its attempt budget says so. I never get a lesser shape in its place.
-7. The same request and seed give me the same polygon.
+7. The same request and seed give me the same polygon, and the same spots.
 8. I'm never told that my box is too small for a shape that fits in it.
+9. No corner is closer than my clearance to a wall that doesn't end at it.
+10. I get exactly the spots that I asked for, each in the solid part, half my clearance or more from every wall and my clearance or more from the others.
+
+Rules 1 to 8 hold with a clearance and spots too.
 
 ## Other rules
+- An inward corner of a hole is a dent in the hole's own shape, so a convex hole has none.
+- A shape lies within its box, and needn't fill it.
 - A star's center is a grid point strictly inside it, so a star needs a box of at least 2 by 2.
 - A kind describes one outline, so a hole may cover a star's center or block the view from it.
 - A star or a general shape may come out convex by chance.
 - A ring may start at any of its vertices, including a collinear one.
-- One attempt draws a new outline and tries to place every hole in it. `OutOfAttempts` names the part where the last attempt got stuck.
-- A caller doesn't choose a hole's size or place. Holes shrink as there are more of them, and each is drawn in an upright box that's clear of all other edges.
-- A box whose minimum is above its maximum, or a budget below 1, is the caller's mistake, and panics where it's built.
+- One attempt draws a new outline and tries to place every hole in it, and then the spots. `OutOfAttempts` names the part where the last attempt got stuck.
+- Asking for spots changes a seed's polygon only if they couldn't be placed in it.
+- A caller doesn't choose a hole's size or place. Holes shrink as there are more of them, and each is drawn in an upright box that's clear of all other edges, by the clearance if there is one.
+- A box whose minimum is above its maximum, a budget below 1, or a negative clearance or count of spots is the caller's mistake, and panics where it's built.
+- A needle with a clearance is refused at once. So is an outline whose box is narrower or lower than the clearance, the first hole if it's narrower or lower than three times the clearance, and spots that outnumber the grid points strictly inside the box. Spots count toward the limit of 2^44 vertices, after the holes.
 - A seed's polygon may change from one version of the package to the next.
