@@ -1,4 +1,5 @@
 // Slow, obvious versions of the package's rules, which call none of its code.
+import big { Integer }
 import ../core/geometry { Point }
 
 pub fn points_of(pairs: [(Int, Int)]) -> List<Point> { pairs.map(((x, y)) => Point { x, y }) }
@@ -85,3 +86,17 @@ pub fn sees_every_vertex(center: Point, ring: [Point]) -> Bool {
 
   is_inside(center, ring)
 }
+
+// Says whether a point is nearer than `halves` / 2 to the segment from a to b. It works out the
+// segment's nearest point as a fraction.
+pub fn is_nearer(point: Point, a: Point, b: Point, halves: Int) -> Bool {
+  whole = if a == b { 1 } else { dot(a, b, b) }
+  share = dot(a, b, point).clamp(0, whole)
+  x = whole * i128(a.x - point.x) + share * i128(b.x - a.x)
+  y = whole * i128(a.y - point.y) + share * i128(b.y - a.y)
+  limit = whole * i128(halves)
+  if 2 * x.abs() >= limit or 2 * y.abs() >= limit { return false }
+  square(2 * x).add(square(2 * y)).compare(square(limit)) < 0
+}
+
+fn square(n: i128) -> Integer { Integer.from_i128(n).pow(2) }
