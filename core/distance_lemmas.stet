@@ -96,3 +96,49 @@ pub spec fn is_far_left(point: Point, line: Segment, halves: Int) -> Bool {
   length = (line.to.x - line.from.x).abs() + (line.to.y - line.from.y).abs()
   2 * cross(line.from, line.to, point) > halves * length
 }
+
+// A line parts a point from a wall, if the point isn't on its left and the wall is far to its left.
+pub proof fn line_keeps_away(line: Segment, point: Point, wall: Segment, halves: Int) {
+  spec is_parted = cross(line.from, line.to, point) <= 0
+    and is_far_left(wall.from, line, halves)
+    and is_far_left(wall.to, line, halves)
+  require halves >= 0
+  claim if is_parted { is_away_from(point, wall, halves) }
+
+  if is_parted {
+    prove every place: Place { not is_nearer(point, wall, place, halves) } by {
+      place_is_far_left(line, point, wall, place, halves)
+    }
+  }
+}
+
+proof fn place_is_far_left(line: Segment, point: Point, wall: Segment, place: Place, halves: Int) {
+  require halves >= 0, cross(line.from, line.to, point) <= 0
+  require is_far_left(wall.from, line, halves), is_far_left(wall.to, line, halves)
+  claim not is_nearer(point, wall, place, halves)
+
+  Place { s, q } = place
+  if q > 0 and 0 <= s <= q {
+    run = line.to.x - line.from.x
+    rise = line.to.y - line.from.y
+    x = (q - s) * wall.from.x + s * wall.to.x - q * point.x
+    y = (q - s) * wall.from.y + s * wall.to.y - q * point.y
+    a = cross(line.from, line.to, wall.from) - cross(line.from, line.to, point)
+    b = cross(line.from, line.to, wall.to) - cross(line.from, line.to, point)
+    prove run * y - rise * x == (q - s) * a + s * b
+    mean_is_above(2 * a, 2 * b, s, q, halves * (run.abs() + rise.abs()))
+    one_axis_is_far(run, rise, 2 * x, 2 * y, q * halves)
+  }
+}
+
+proof fn mean_is_above(a: Int, b: Int, s: Int, q: Int, limit: Int) {
+  require q > 0, 0 <= s <= q, a > limit, b > limit
+  claim (q - s) * a + s * b > q * limit
+}
+
+proof fn one_axis_is_far(run: Int, rise: Int, x: Int, y: Int, limit: Int) {
+  require limit >= 0, run * y - rise * x > limit * (run.abs() + rise.abs())
+  claim x * x + y * y >= limit * limit
+
+  prove x.abs() > limit or y.abs() > limit
+}

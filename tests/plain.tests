@@ -100,3 +100,22 @@ pub fn is_nearer(point: Point, a: Point, b: Point, halves: Int) -> Bool {
 }
 
 fn square(n: i128) -> Integer { Integer.from_i128(n).pow(2) }
+
+// Returns the straight runs from each vertex that turns to the next one.
+pub fn walls(ring: [Point]) -> List<(Point, Point)> {
+  var corners = List<Point>()
+  for i, at in ring {
+    before = ring[(i + ring.size - 1) % ring.size]
+    if cross(at, before, ring[(i + 1) % ring.size]) != 0 { corners.push(at) }
+  }
+
+  List.filled_by(corners.size, i => (corners[i], corners[(i + 1) % corners.size]))
+}
+
+// Says whether any corner is nearer than the clearance to a wall that doesn't end at it.
+pub fn has_narrow_gap(rings: [List<Point>], clearance: Int) -> Bool {
+  all_walls = rings.flat_map(ring => walls(ring))
+  all_walls.any(((corner, _)) => {
+    all_walls.any(((a, b)) => corner != a and corner != b and is_nearer(corner, a, b, 2 * clearance))
+  })
+}
