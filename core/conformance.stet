@@ -1,9 +1,11 @@
 // The last check, which is that a valid polygon is also the one that was asked for.
+import ./distance
 import ./geometry { Bounds, Point }
-import ./polygon { Outline, Polygon }
+import ./polygon { Outline, Polygon, rings_of }
 import ./request { Kind, Request, Shape }
 import ./rings { corner_at, is_nearly_collinear, is_needle_tip, lies_between, shoelace, turn_at }
 import ./sight
+import ./walls
 
 pub fn is_met(wanted: Request, made: Polygon) -> Bool {
   claim if result { meets(wanted, made) }
@@ -13,7 +15,14 @@ pub fn is_met(wanted: Request, made: Polygon) -> Bool {
     if not is_as_asked(wanted.holes[index], hole, wanted.bounds) { return false }
   }
 
-  is_as_asked(wanted.outline, made.outline, wanted.bounds)
+  is_as_asked(wanted.outline, made.outline, wanted.bounds) and has_room(wanted, made)
+}
+
+pub fn has_room(wanted: Request, made: Polygon) -> Bool {
+  claim if result { leaves_room(wanted, made) }
+
+  wanted.clearance == 0
+    or walls.have_clearance(rings_of(made.outline, made.holes), distance.whole(wanted.clearance))
 }
 
 fn is_as_asked(shape: Shape, outline: Outline, bounds: Bounds) -> Bool {
@@ -66,6 +75,12 @@ pub spec fn meets(wanted: Request, made: Polygon) -> Bool {
   fits(wanted.outline, made.outline, wanted.bounds)
     and made.holes.size == wanted.holes.size
     and every index, hole in made.holes { fits(wanted.holes[index], hole, wanted.bounds) }
+    and leaves_room(wanted, made)
+}
+
+spec fn leaves_room(wanted: Request, made: Polygon) -> Bool {
+  wanted.clearance == 0
+    or walls.keep_clearance(rings_of(made.outline, made.holes), 2 * wanted.clearance)
 }
 
 pub spec fn fits(shape: Shape, outline: Outline, bounds: Bounds) -> Bool {

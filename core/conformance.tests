@@ -44,3 +44,10 @@ test "a hole is held to its own shape" {
   expect is_met(Request { ..asking(square), holes: [Shape { kind: :convex, vertices: 4 }] }, made)
   expect not is_met(Request { ..asking(square), holes: [square] }, made)
 }
+
+// The crown's inward corner is 2 from three of its walls.
+test "the last check refuses a polygon with too little clearance" {
+  wanted = asking(Shape { kind: :general, vertices: 6, collinear: 1 })
+  expect is_met(Request { ..wanted, clearance: 2 }, crown(none))
+  expect not is_met(Request { ..wanted, clearance: 3 }, crown(none))
+}

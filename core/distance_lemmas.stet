@@ -102,7 +102,9 @@ pub proof fn line_keeps_away(line: Segment, point: Point, wall: Segment, halves:
   spec is_parted = cross(line.from, line.to, point) <= 0
     and is_far_left(wall.from, line, halves)
     and is_far_left(wall.to, line, halves)
+
   require halves >= 0
+
   claim if is_parted { is_away_from(point, wall, halves) }
 
   if is_parted {

@@ -81,7 +81,7 @@ fn measure(take drawing: Drawing) -> Outline? {
   }
 }
 
-fn rings_of(outline: Outline, holes: [Outline]) -> List<List<Point>> {
+pub fn rings_of(outline: Outline, holes: [Outline]) -> List<List<Point>> {
   claim result.size == holes.size + 1 and result[0] == outline.points
   claim every i, hole in holes { result[i + 1] == hole.points }
 

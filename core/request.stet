@@ -34,6 +34,7 @@ pub fn without_features(shape: Shape) -> Shape {
 fn feature_count(shape: Shape) -> Int { shape.collinear + shape.nearly_collinear + shape.needles }
 
 pub type Attempts = Int where it >= 1
+pub type Clearance = Int where it >= 0
 
 pub data Request {
   outline: Shape,
@@ -46,6 +47,10 @@ pub data Request {
 
   // How many times to start afresh before giving up.
   attempts: Attempts = 100,
+
+  // Every corner is at least this far from every wall that doesn't end at it. A corner is a vertex
+  // that turns, and a wall runs from one corner to the next.
+  clearance: Clearance = 0,
 }
 
 // One outline of a request. A hole is named by its index.
@@ -67,6 +72,7 @@ pub table Reason         | explanation: Str {
   too_many_features      | "it has too few edges for its features"
   box_too_small          | "the box is too small for it"
   too_many_vertices      | "the polygon would have more than 2^44 vertices"
+  needle_with_clearance  | "a needle is thinner than any clearance"
 }
 
 // The request was refused without trying, so more attempts won't help.
@@ -100,12 +106,28 @@ pub fn refuse_if_impossible(request: Request) {
       and request.outline.vertices + request.holes.sum(hole => hole.vertices) <= 1 << 44
   }
 
-  bounds = request.bounds
-  if refusal(request.outline, bounds) is some(reason) { fail Impossible { part: :outline, reason } }
+  claim if succeeds and request.clearance > 0 {
+    request.outline.needles == 0 and every hole in request.holes { hole.needles == 0 }
+  }
+
+  claim if succeeds {
+    needed = if request.holes.is_empty() { request.clearance } else { 3 * request.clearance }
+    needed <= request.bounds.width() and needed <= request.bounds.height()
+  }
+
+  Request { bounds, clearance, .. } = request
+  if refusal(request.outline, bounds, clearance) is some(reason) {
+    fail Impossible { part: :outline, reason }
+  }
 
   var total = i128(request.outline.vertices)
   if total > max_vertices {
     fail Impossible { part: :outline, reason: :too_many_vertices }
+  }
+
+  // A hole is as wide as the clearance, and has as much again on each side.
+  if not request.holes.is_empty() and clearance > min(bounds.width(), bounds.height()) / 3 {
+    fail Impossible { part: :hole(0), reason: :box_too_small }
   }
 
   // A hole can't reach the box's border, and no two vertices share a point.
@@ -114,7 +136,7 @@ pub fn refuse_if_impossible(request: Request) {
     invariant 0 <= total <= max_vertices
 
     part = Part.hole(index)
-    if refusal(hole, interior) is some(reason) { fail Impossible { part, reason } }
+    if refusal(hole, interior, clearance) is some(reason) { fail Impossible { part, reason } }
     total += hole.vertices
     if total > bounds.point_count() { fail Impossible { part, reason: :box_too_small } }
     if total > max_vertices { fail Impossible { part, reason: :too_many_vertices } }
@@ -133,13 +155,14 @@ fn without_border(bounds: Bounds) -> Bounds {
 }
 
 // Returns a reason only if the shape could never be drawn in the box.
-pub fn refusal(shape: Shape, bounds: Bounds) -> Reason? {
+pub fn refusal(shape: Shape, bounds: Bounds, clearance: Clearance = 0) -> Reason? {
   claim if result is some(reason) {
-    applies(reason, shape, bounds.max_x - bounds.min_x, bounds.max_y - bounds.min_y)
+    applies(reason, shape, bounds.max_x - bounds.min_x, bounds.max_y - bounds.min_y, clearance)
   }
 
   if shape.nearly_collinear > 0 and shape.kind == :right_angled { return :wrong_kind_for_feature }
   if shape.needles > 0 and shape.kind != :general { return :wrong_kind_for_feature }
+  if shape.needles > 0 and clearance > 0 { return :needle_with_clearance }
   if shape.vertices < 3 + feature_count(shape) { return :too_few_corners }
 
   // Each nearly collinear corner and needle takes an edge, and the collinear corners share another.
@@ -150,6 +173,7 @@ pub fn refusal(shape: Shape, bounds: Bounds) -> Reason? {
   if shape.kind == :right_angled and corners % 2 == 1 { return :odd_corners }
   if bounds.width() == 0 or bounds.height() == 0 { return :box_too_small }
   if shape.vertices > bounds.point_count() { return :box_too_small }
+  if clearance > min(bounds.width(), bounds.height()) { return :box_too_small }
   match shape.kind {
     :convex => if not may_hold_convex(bounds, corners) { return :box_too_small }
     :star => if bounds.width() < 2 or bounds.height() < 2 { return :box_too_small }
@@ -193,18 +217,19 @@ pub spec fn is_fair(request: Request, why: Impossible) -> Bool {
   width = request.bounds.max_x - request.bounds.min_x
   height = request.bounds.max_y - request.bounds.min_y
   match why.part {
-    :outline => applies(why.reason, request.outline, width, height)
+    :outline => applies(why.reason, request.outline, width, height, request.clearance)
     :hole(index) => {
       if index >= request.holes.size { return false }
       total = request.outline.vertices + request.holes[..index + 1].sum(hole => hole.vertices)
-      applies(why.reason, request.holes[index], width - 2, height - 2)
+      applies(why.reason, request.holes[index], width - 2, height - 2, request.clearance)
+        or (why.reason == :box_too_small and 3 * request.clearance > min(width, height))
         or (why.reason == :box_too_small and total > (width + 1) * (height + 1))
         or (why.reason == :too_many_vertices and total > 1 << 44)
     }
   }
 }
 
-spec fn applies(reason: Reason, shape: Shape, width: Int, height: Int) -> Bool {
+spec fn applies(reason: Reason, shape: Shape, width: Int, height: Int, clearance: Int) -> Bool {
   Shape { kind, vertices, collinear, nearly_collinear, needles } = shape
   turning = vertices - collinear
   ordinary = turning - nearly_collinear - needles
@@ -217,8 +242,10 @@ spec fn applies(reason: Reason, shape: Shape, width: Int, height: Int) -> Bool {
       (kind == :right_angled and nearly_collinear > 0) or (kind != :general and needles > 0)
     :too_many_features => spare_edges < 0 or (spare_edges == 0 and collinear > 0)
     :too_many_vertices => vertices > 1 << 44
+    :needle_with_clearance => needles > 0 and clearance > 0
     :box_too_small => width <= 0
       or height <= 0
+      or clearance > min(width, height)
       or vertices > (width + 1) * (height + 1)
       or (kind == :star and is_strip)
       or (kind == :right_angled and is_strip and turning > 4)

@@ -34,6 +34,10 @@ pub fn fault(request: Request, polygon: Polygon) -> Text? {
   }
 
   if plain.has_contact(rings) { return "edges meet" }
+  if request.clearance > 0 and plain.has_narrow_gap(rings, request.clearance) {
+    return "a corner is too near a wall"
+  }
+
   if polygon.twice_area != rings.sum(ring => plain.twice_area(ring)) {
     return "the total area is wrong"
   }

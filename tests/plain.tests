@@ -116,6 +116,8 @@ pub fn walls(ring: [Point]) -> List<(Point, Point)> {
 pub fn has_narrow_gap(rings: [List<Point>], clearance: Int) -> Bool {
   all_walls = rings.flat_map(ring => walls(ring))
   all_walls.any(((corner, _)) => {
-    all_walls.any(((a, b)) => corner != a and corner != b and is_nearer(corner, a, b, 2 * clearance))
+    all_walls.any(
+      ((a, b)) => corner != a and corner != b and is_nearer(corner, a, b, 2 * clearance)
+    )
   })
 }
