@@ -61,8 +61,9 @@ type Stuck { part: Part }
 
 // Draws a new outline, and cuts the holes in it.
 fn attempt(request: Request, edit rng: random.Rng) -> Polygon {
-  outer = shapes.draw(request.outline, request.bounds, edit rng) else fail Stuck { part: :outline }
-  inner = holes.place(request.holes, outer.points, edit rng) catch no_room {
+  outer = shapes.draw(request.outline, request.bounds, request.clearance, edit rng)
+    else fail Stuck { part: :outline }
+  inner = holes.place(request.holes, outer.points, request.clearance, edit rng) catch no_room {
     fail Stuck { part: :hole(no_room.hole) }
   }
 

@@ -84,6 +84,21 @@ pub fn BoxIndex.find(self, box: Bounds, matches: fn(T) -> Bool) -> T? {
   none
 }
 
+// Returns a matching item whose box is within `reach` of this one, along both axes.
+pub fn BoxIndex.find_near(self, box: Bounds, reach: Int, matches: fn(T) -> Bool) -> T? {
+  @find(grown(box, reach, @grid.area), matches)
+}
+
+// Returns the box with each side moved out by `reach`, but not past the area that holds it.
+pub fn grown(box: Bounds, reach: Int, area: Bounds) -> Bounds {
+  Bounds {
+    min_x: max(area.min_x, box.min_x - reach),
+    min_y: max(area.min_y, box.min_y - reach),
+    max_x: min(area.max_x, box.max_x + reach),
+    max_y: min(area.max_y, box.max_y + reach),
+  }
+}
+
 // Counts the matching items whose boxes overlap this one.
 pub fn BoxIndex.count(self, box: Bounds, matches: fn(T) -> Bool) -> Size {
   var count = 0

@@ -1,6 +1,7 @@
 // Places holes in an outline. Each one is drawn in a clearing, which is a box that's inside the
-// solid part and touches no edge.
+// solid part and keeps the clearance from every edge.
 import random { Rng }
+import ../core/distance
 import ../core/geometry { Bounds, Point, Segment }
 import ../core/polygon { Drawing }
 import ../core/request { Shape }
@@ -19,13 +20,13 @@ const points_per_clearing = 8
 pub data NoRoom { hole: Size }
 
 // The edges of the outline and of the holes so far, which are all within the area.
-type Field { area: Bounds, edges: BoxIndex<Segment> }
+type Field { area: Bounds, edges: BoxIndex<Segment>, clearance: Int }
 
 // Returns clockwise drawings, in the order of the request.
-pub fn place(wanted: [Shape], outer: [Point], edit rng: Rng) -> List<Drawing> {
+pub fn place(wanted: [Shape], outer: [Point], clearance: Int, edit rng: Rng) -> List<Drawing> {
   if wanted.is_empty() { return [] }
 
-  var field = Field.new(outer, outer.size + wanted.sum(shape => shape.vertices))
+  var field = Field.new(outer, outer.size + wanted.sum(shape => shape.vertices), clearance)
 
   // Together, the clearings should take about a third of the shape.
   solid_share = F64(rings.twice_signed_area(outer)) / 2.0 / F64(field.area.point_count())
@@ -43,10 +44,10 @@ pub fn place(wanted: [Shape], outer: [Point], edit rng: Rng) -> List<Drawing> {
   placed.sorted_by(pair => pair.0).map(pair => pair.1)
 }
 
-fn Field.new(outer: [Point], edge_count: Size) -> Field {
+fn Field.new(outer: [Point], edge_count: Size, clearance: Int) -> Field {
   var area = box_at(outer[0])
   for point in outer { area = union(area, box_at(point)) }
-  Field { area, edges: box_index.of_edges(outer, area, edge_count) }
+  Field { area, edges: box_index.of_edges(outer, area, edge_count), clearance }
 }
 
 fn union(one: Bounds, other: Bounds) -> Bounds {
@@ -81,13 +82,13 @@ fn Field.find_hole(self, shape: Shape, side_share: F64, edit rng: Rng) -> Drawin
     }
 
     best = clearings.max_by(box => box.point_count()) else continue
-    if shapes.draw(shape, best, edit rng) is some(drawing) { return drawing }
+    if shapes.draw(shape, best, @clearance, edit rng) is some(drawing) { return drawing }
   }
 
   none
 }
 
-// Says whether a point is strictly inside the outline, and strictly outside every hole.
+// Says whether a point is inside the outline, outside every hole, and clear of their edges.
 fn Field.is_solid(self, point: Point) -> Bool {
   ray = Segment { from: point, to: Point { x: @area.max_x, y: point.y } }
   @is_clear(box_at(point))
@@ -128,7 +129,7 @@ fn Field.clearing(self, point: Point, width: Int, height: Int) -> Bounds {
   box
 }
 
-// Returns the box with its sides moved out, or none if it would then touch an edge.
+// Returns the box with its sides moved out, or none if it would no longer be clear.
 fn Field.widened(self, box: Bounds, left: Int, down: Int, right: Int, up: Int) -> Bounds? {
   if box.min_x - left < @area.min_x or box.max_x + right > @area.max_x { return none }
   if box.min_y - down < @area.min_y or box.max_y + up > @area.max_y { return none }
@@ -143,8 +144,13 @@ fn Field.widened(self, box: Bounds, left: Int, down: Int, right: Int, up: Int) -
   if @is_clear(wider) { wider } else { none }
 }
 
-// An edge whose own box overlaps this one misses it only if all four corners are on one side of it.
 fn Field.is_clear(self, box: Bounds) -> Bool {
+  @edges.find_near(box, @clearance, edge => touches(edge, box) or is_near(edge, box, @clearance))
+    is none
+}
+
+// An edge whose own box overlaps this one misses it only if all four corners are on one side of it.
+fn touches(edge: Segment, box: Bounds) -> Bool {
   bottom = Segment {
     from: Point { x: box.min_x, y: box.min_y },
     to: Point { x: box.max_x, y: box.min_y },
@@ -155,9 +161,27 @@ fn Field.is_clear(self, box: Bounds) -> Bool {
     to: Point { x: box.max_x, y: box.max_y },
   }
 
-  blocking = @edges.find(
-    box,
-    edge => edge.side_of(bottom) == :neither or edge.side_of(bottom) != edge.side_of(top),
-  )
-  blocking is none
+  edge.bounds().overlaps(box)
+    and (edge.side_of(bottom) == :neither or edge.side_of(bottom) != edge.side_of(top))
+}
+
+// If they don't touch, an edge and a box are closest at a corner of one of them.
+fn is_near(edge: Segment, box: Bounds, clearance: Int) -> Bool {
+  if clearance == 0 { return false }
+  gap = distance.whole(clearance)
+  corners_of(box).any(corner => not gap.fits_beside(corner, edge))
+    or [edge.from, edge.to].any(end => not gap.fits_between(end, nearest_in(box, end)))
+}
+
+fn corners_of(box: Bounds) -> [Point; 4] {
+  [
+    Point { x: box.min_x, y: box.min_y },
+    Point { x: box.max_x, y: box.min_y },
+    Point { x: box.max_x, y: box.max_y },
+    Point { x: box.min_x, y: box.max_y },
+  ]
+}
+
+fn nearest_in(box: Bounds, point: Point) -> Point {
+  Point { x: point.x.clamp(box.min_x, box.max_x), y: point.y.clamp(box.min_y, box.max_y) }
 }

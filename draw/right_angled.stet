@@ -1,7 +1,7 @@
 // Draws a ring whose edges are all level or upright, by carving notches out of a block.
 //
 // The block is a coarse grid of cells, so a notch can be checked by looking at the cells around it.
-// The lines between cells are then spread unevenly over the box.
+// The lines between cells are then spread unevenly over the box, at least the clearance apart.
 import random { Rng }
 import ../core/geometry { Bounds, Point }
 
@@ -20,27 +20,30 @@ type Notch { left: Int, bottom: Int, right: Int, top: Int }
 type Block { columns: Int, rows: Int, solid: List<Bool> }
 
 // Returns a counterclockwise ring with no straight corner, or none if this try didn't find one.
-pub fn draw(corners: Size, bounds: Bounds, edit rng: Rng) -> List<Point>? {
-  require corners >= 4, corners % 2 == 0, bounds.width() >= 1, bounds.height() >= 1
+pub fn draw(corners: Size, bounds: Bounds, clearance: Int, edit rng: Rng) -> List<Point>? {
+  require corners >= 4, corners % 2 == 0, min(bounds.width(), bounds.height()) >= max(1, clearance)
 
-  var block = Block.new(corners * cells_per_corner, bounds)
+  pitch = max(1, clearance)
+  var block = Block.new(corners * cells_per_corner, bounds.width() / pitch, bounds.height() / pitch)
   if not block.carve_to(corners, edit rng) { return none }
 
-  xs = grid_lines(block.columns + 1, bounds.min_x, bounds.max_x, edit rng)
-  ys = grid_lines(block.rows + 1, bounds.min_y, bounds.max_y, edit rng)
+  xs = grid_lines(block.columns + 1, bounds.min_x, bounds.max_x, pitch, edit rng)
+  ys = grid_lines(block.rows + 1, bounds.min_y, bounds.max_y, pitch, edit rng)
   block.trace().map(corner => Point { x: xs[corner.x], y: ys[corner.y] })
 }
 
-// Returns rising coordinates, one from each of `count` equal parts of the range.
-fn grid_lines(count: Size, low: Int, high: Int, edit rng: Rng) -> List<Int> {
-  starts = List.filled_by(count + 1, i => low + Int(i128(high - low + 1) * i128(i) / i128(count)))
-  List.filled_by(count, i => rng.between(starts[i], starts[i + 1] - 1))
+// Returns coordinates that rise by at least `pitch`, one from each of `count` equal parts of the
+// range.
+fn grid_lines(count: Size, low: Int, high: Int, pitch: Int, edit rng: Rng) -> List<Int> {
+  length = high - low + pitch
+  starts = List.filled_by(count + 1, i => low + Int(i128(length) * i128(i) / i128(count)))
+  List.filled_by(count, i => rng.between(starts[i], starts[i + 1] - pitch))
 }
 
 // Returns a solid block of about this many cells, which is square unless the box is too thin.
-fn Block.new(cells: Size, bounds: Bounds) -> Block {
-  rows = min(bounds.height(), max(cells.isqrt(), cells.ceil_div(bounds.width())))
-  columns = min(bounds.width(), cells.ceil_div(rows))
+fn Block.new(cells: Size, most_columns: Int, most_rows: Int) -> Block {
+  rows = min(most_rows, max(cells.isqrt(), cells.ceil_div(most_columns)))
+  columns = min(most_columns, cells.ceil_div(rows))
   Block { columns, rows, solid: List.filled(columns * rows, true) }
 }
 

@@ -2,7 +2,7 @@
 import random { Rng }
 import ../core/geometry { Bounds, Point }
 import ../core/polygon { Drawing }
-import ../core/request { Kind, Shape }
+import ../core/request { Shape }
 import ./collinear
 import ./convex
 import ./general
@@ -14,15 +14,15 @@ import ./star
 type Scale { x: Int, y: Int }
 
 // Returns a counterclockwise drawing, or none if this try didn't find one.
-pub fn draw(shape: Shape, bounds: Bounds, edit rng: Rng) -> Drawing? {
-  if request.refusal(shape, bounds) is not none { return none }
+pub fn draw(shape: Shape, bounds: Bounds, clearance: Int, edit rng: Rng) -> Drawing? {
+  if request.refusal(shape, bounds, clearance) is not none { return none }
 
   // A random edge passes through few grid points. If they're too few for the collinear corners, the
   // ring is drawn again on a coarser grid, whose every step has some.
   bare = request.without_features(shape)
   var scale = Scale { x: 1, y: 1 }
   loop {
-    coarse = try draw_bare(bare.kind, bare.vertices, scale.shrink(bounds), edit rng)
+    coarse = try draw_bare(bare, scale.shrink(bounds), scale.steps_in(clearance), edit rng)
     drawing = scale.enlarge(coarse, bounds, edit rng)
     corners = try hairlines.add(drawing, shape, bounds, edit rng)
     if collinear.add(corners, shape.collinear, edit rng) is some(points) {
@@ -31,29 +31,35 @@ pub fn draw(shape: Shape, bounds: Bounds, edit rng: Rng) -> Drawing? {
       return Drawing { points: points[start..] + points[..start], center: drawing.center }
     }
 
-    scale = try scale.coarser(bare, bounds)
+    scale = try scale.coarser(bare, bounds, clearance)
   }
 }
 
-fn draw_bare(kind: Kind, corners: Size, bounds: Bounds, edit rng: Rng) -> Drawing? {
-  match kind {
+fn draw_bare(bare: Shape, bounds: Bounds, clearance: Int, edit rng: Rng) -> Drawing? {
+  corners = bare.vertices
+  match bare.kind {
     :convex => Drawing { points: try convex.draw(corners, bounds, edit rng) }
     :star => star.draw(corners, bounds, edit rng)
-    :right_angled => Drawing { points: try right_angled.draw(corners, bounds, edit rng) }
+    :right_angled => Drawing { points: try right_angled.draw(corners, bounds, clearance, edit rng) }
     :general => Drawing { points: try general.draw(corners, bounds, edit rng) }
   }
 }
 
 // Coarsens each axis that would still have room for the shape. Returns none if neither would.
-fn Scale.coarser(self, bare: Shape, bounds: Bounds) -> Scale? {
+fn Scale.coarser(self, bare: Shape, bounds: Bounds, clearance: Int) -> Scale? {
   x = @x + @x.ceil_div(3)
   y = @y + @y.ceil_div(3)
   for scale in [Scale { x, y }, Scale { x, y: @y }, Scale { x: @x, y }] {
-    if request.refusal(bare, scale.shrink(bounds)) is none { return scale }
+    if request.refusal(bare, scale.shrink(bounds), scale.steps_in(clearance)) is none {
+      return scale
+    }
   }
 
   none
 }
+
+// Returns how many coarse steps are sure to cover a distance, whichever way they go.
+fn Scale.steps_in(self, distance: Int) -> Int { distance.ceil_div(min(@x, @y)) }
 
 fn Scale.shrink(self, bounds: Bounds) -> Bounds {
   Bounds {

@@ -1,6 +1,7 @@
 // No corner is closer than the clearance to a wall that doesn't end at it.
-import polygons { Bounds, Impossible, Kind, Request, Shape, generate }
+import polygons { Bounds, Impossible, Kind, OutOfAttempts, Request, Shape, generate }
 import ./judge { expect_met }
+import ./plain
 
 const rectangle = Shape { kind: :right_angled, vertices: 4 }
 
@@ -40,6 +41,33 @@ test "a hole needs three times the clearance" {
     part: :hole(0),
     reason: :box_too_small,
   }
+}
+
+test "a box that's as high as the clearance is just enough" {
+  request = roomy(rectangle, 100, 16, 16)
+  polygon = generate(request, each(0..100))
+  expect judge.fault(request, polygon) == none
+  expect polygon.outline.points.map(point => point.y).sorted() == [0, 0, 16, 16]
+}
+
+test "so is one of three times the clearance, for a hole" {
+  request = Request { ..roomy(rectangle, 48, 48, 16), holes: [rectangle] }
+  polygon = generate(request, each(0..100)) catch OutOfAttempts(_) { return }
+  expect Set.of(polygon.outline.points)
+    == Set.of(plain.points_of([(0, 0), (48, 0), (48, 48), (0, 48)]))
+  expect Set.of(polygon.holes[0].points)
+    == Set.of(plain.points_of([(16, 16), (32, 16), (32, 32), (16, 32)]))
+}
+
+test "collinear vertices may be closer together than the clearance" {
+  outline = Shape { kind: :right_angled, vertices: 104, collinear: 100 }
+  expect_met(roomy(outline, 64, 64, 16), each(0..100))
+}
+
+test "a crowded outline keeps its clearance" {
+  set_time_limit(120s)
+  (kind, vertices) = (Kind.right_angled, 1000)
+  expect_met(roomy(Shape { kind, vertices }, 1000, 1000, 8), each(0..10))
 }
 
 type Pairs = Int where 2 <= it <= 6
