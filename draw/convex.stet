@@ -1,10 +1,15 @@
 // Draws a convex ring, by sorting edge vectors by angle and joining them end to end.
 import random { Rng }
+import ../core/distance { Gap }
 import ../core/geometry { Bounds, Point }
+import ../core/walls
 import ./vectors { Vector }
 
 // How many times to ask for more vectors, before the box is taken to be crowded.
 const rounds = 5
+
+// How many rings are drawn in search of one that keeps a clearance.
+const spacing_rounds = 12
 
 // Returns a counterclockwise ring with no straight corner, or none if this try didn't find one.
 pub fn draw(corners: Size, bounds: Bounds, edit rng: Rng) -> List<Point>? {
@@ -24,6 +29,43 @@ pub fn draw(corners: Size, bounds: Bounds, edit rng: Rng) -> List<Point>? {
   edges = in_order(short_edges(corners, bounds, edit rng))
   if edges.size < corners { return none }
   thin_out(join(edges, bounds, edit rng), corners, edit rng)
+}
+
+// Returns such a ring that also keeps a clearance. It's what is left of one with more corners, once
+// those that are too close together have been dropped.
+pub fn draw_spaced(corners: Size, bounds: Bounds, clearance: Int, edit rng: Rng) -> List<Point>? {
+  require corners >= 3, clearance >= 1
+
+  // No wall is shorter than the clearance, and a convex ring is no longer than its box's border.
+  if corners > 2 * (bounds.width() + bounds.height()) / clearance { return none }
+
+  gap = distance.whole(clearance)
+  var count = corners
+  for _ in 0..spacing_rounds {
+    spaced = space_out(try draw(count, bounds, edit rng), gap)
+    if spaced.size < corners {
+      count += corners - spaced.size
+      continue
+    }
+
+    // A ring can still be too narrow, or have a corner that's too sharp.
+    ring = thin_out(spaced, corners, edit rng)
+    if walls.have_clearance([ring], gap) { return ring }
+  }
+
+  none
+}
+
+// Drops each corner that's too close to the last one that was kept, or to the first.
+fn space_out(ring: [Point], gap: Gap) -> List<Point> {
+  var kept: List<Point> = [ring[0]]
+  for point in ring[1..] {
+    if gap.fits_between(point, kept[kept.size - 1]) and gap.fits_between(point, ring[0]) {
+      kept.push(point)
+    }
+  }
+
+  kept
 }
 
 // Returns vectors that add up to zero and span the box. This is Valtr's method.

@@ -38,6 +38,9 @@ pub fn draw(shape: Shape, bounds: Bounds, clearance: Int, edit rng: Rng) -> Draw
 fn draw_bare(bare: Shape, bounds: Bounds, clearance: Int, edit rng: Rng) -> Drawing? {
   corners = bare.vertices
   match bare.kind {
+    :convex if clearance > 0 => Drawing {
+      points: try convex.draw_spaced(corners, bounds, clearance, edit rng),
+    }
     :convex => Drawing { points: try convex.draw(corners, bounds, edit rng) }
     :star => star.draw(corners, bounds, edit rng)
     :right_angled => Drawing { points: try right_angled.draw(corners, bounds, clearance, edit rng) }

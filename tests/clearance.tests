@@ -66,7 +66,7 @@ test "collinear vertices may be closer together than the clearance" {
 
 test "a crowded outline keeps its clearance" {
   set_time_limit(120s)
-  (kind, vertices) = (Kind.right_angled, 1000)
+  (kind, vertices) = each((Kind.convex, 40), (Kind.right_angled, 1000))
   expect_met(roomy(Shape { kind, vertices }, 1000, 1000, 8), each(0..10))
 }
 
