@@ -1,0 +1,96 @@
+// Adds corners to a ring by bending its edges, each through one new point. A bend is only made if
+// the ring stays simple, of its kind and in its box.
+import ../core/geometry { Bounds, Point, Segment, turn }
+import ../core/polygon { Drawing }
+import ../core/request { Kind }
+import ../core/rings
+import ./box_index { BoxIndex }
+
+// What keeps a bent edge clear of the others. A star's edges each have a wedge of their own around
+// its center, and only have to stay in it. They're too long for an index to tell apart.
+type Obstacles = wedges(Point) | edges(BoxIndex<Segment>)
+
+pub type Bending {
+  // The ring as it was before any bend.
+  pub readonly ring: List<Point>,
+  kind: Kind,
+  bounds: Bounds,
+
+  // For each edge of the ring, the point that it has been bent through.
+  bends: List<Point?>,
+  obstacles: Obstacles,
+}
+
+// The ring may not have a straight corner. It's `expected` to end up with about that many vertices.
+pub fn Bending.new(drawing: Drawing, kind: Kind, bounds: Bounds, expected: Size) -> Bending {
+  ring = drawing.points
+  Bending {
+    ring,
+    kind,
+    bounds,
+    bends: List<Point?>.filled(ring.size, none),
+    obstacles: if drawing.center is some(center) {
+      :wedges(center)
+    } else {
+      :edges(box_index.of_edges(ring, bounds, expected))
+    },
+  }
+}
+
+// Returns the ring with its bends.
+pub fn Bending.points(self) -> List<Point> {
+  var points = List<Point>()
+  for index, point in @ring {
+    points.push(point)
+    if @bends[index] is some(bend) { points.push(bend) }
+  }
+
+  points
+}
+
+pub fn Bending.is_bent(self, index: Int) -> Bool { @bends[index] is not none }
+
+// Bends an edge through the point, or returns false if it can't be.
+pub fn Bending.bend(edit self, index: Int, point: Point) -> Bool {
+  require not @is_bent(index)
+
+  if not @can_bend(index, point) { return false }
+
+  @bends[index] = point
+  edge = rings.edge(@ring, index)
+  if edit @obstacles is :edges(edges) {
+    edges.remove(edge.bounds(), edge)
+    for half in halves(edge, point) { edges.add(half.bounds(), half) }
+  }
+
+  true
+}
+
+fn halves(edge: Segment, point: Point) -> [Segment; 2] {
+  [Segment { from: edge.from, to: point }, Segment { from: point, to: edge.to }]
+}
+
+fn Bending.can_bend(self, index: Int, point: Point) -> Bool {
+  if not @bounds.contains(point) { return false }
+
+  Segment { from, to } = rings.edge(@ring, index)
+  previous = (index + @ring.size - 1) % @ring.size
+  next = rings.next_index(@ring, index)
+  before = @bends[previous] else @ring[previous]
+  after = @bends[next] else rings.edge(@ring, next).to
+  bends = [turn(before, from, point), turn(from, point, to), turn(point, to, after)]
+  if bends.any(bend => bend == 0 or (bend < 0 and @kind == :convex)) { return false }
+  match @obstacles {
+    :wedges(center) => turn(from, point, center) > 0 and turn(point, to, center) > 0
+    :edges(edges) => is_clear(edges, from, point) and is_clear(edges, to, point)
+  }
+}
+
+// Says whether a new edge from a vertex of the ring would meet no edge but that vertex's own.
+fn is_clear(edges: BoxIndex<Segment>, vertex: Point, point: Point) -> Bool {
+  segment = Segment { from: vertex, to: point }
+  edges.find(
+    segment.bounds(),
+    edge => edge.from != vertex and edge.to != vertex and edge.meets(segment),
+  ) is none
+}
