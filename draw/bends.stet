@@ -1,9 +1,11 @@
 // Adds corners to a ring by bending its edges, each through one new point. A bend is only made if
-// the ring stays simple, of its kind and in its box.
+// the ring stays simple, of its kind and in its box, and keeps its clearance.
+import ../core/distance { Gap }
 import ../core/geometry { Bounds, Point, Segment, turn }
 import ../core/polygon { Drawing }
 import ../core/request { Kind }
 import ../core/rings
+import ../core/walls
 import ./box_index { BoxIndex }
 
 // What keeps a bent edge clear of the others. A star's edges each have a wedge of their own around
@@ -15,6 +17,7 @@ pub type Bending {
   pub readonly ring: List<Point>,
   kind: Kind,
   bounds: Bounds,
+  clearance: Int,
 
   // For each edge of the ring, the point that it has been bent through.
   bends: List<Point?>,
@@ -22,12 +25,19 @@ pub type Bending {
 }
 
 // The ring may not have a straight corner. It's `expected` to end up with about that many vertices.
-pub fn Bending.new(drawing: Drawing, kind: Kind, bounds: Bounds, expected: Size) -> Bending {
+pub fn Bending.new(
+  drawing: Drawing,
+  kind: Kind,
+  bounds: Bounds,
+  clearance: Int,
+  expected: Size,
+) -> Bending {
   ring = drawing.points
   Bending {
     ring,
     kind,
     bounds,
+    clearance,
     bends: List<Point?>.filled(ring.size, none),
     obstacles: if drawing.center is some(center) {
       :wedges(center)
@@ -80,10 +90,59 @@ fn Bending.can_bend(self, index: Int, point: Point) -> Bool {
   after = @bends[next] else rings.edge(@ring, next).to
   bends = [turn(before, from, point), turn(from, point, to), turn(point, to, after)]
   if bends.any(bend => bend == 0 or (bend < 0 and @kind == :convex)) { return false }
-  match @obstacles {
+  is_simple = match @obstacles {
     :wedges(center) => turn(from, point, center) > 0 and turn(point, to, center) > 0
     :edges(edges) => is_clear(edges, from, point) and is_clear(edges, to, point)
   }
+
+  is_simple and (@clearance == 0 or @keeps_clearance(index, point))
+}
+
+fn Bending.keeps_clearance(self, index: Int, point: Point) -> Bool {
+  edge = rings.edge(@ring, index)
+  gap = distance.whole(@clearance)
+  match @obstacles {
+    :wedges(center) => [1, -1].all(way => @has_room_in_wedges(index, point, center, way))
+    :edges(edges) => halves(edge, point).all(half => {
+      edges.find_near(
+        half.bounds(),
+        @clearance,
+        other => other != edge and not has_room(half, point, other, gap),
+      ) is none
+    })
+  }
+}
+
+// Tests a star's edges in turn, going forward (1) or back (-1) from a bend. It stops at a line
+// through the center that's far enough from the bend, since the next half turn is beyond that line.
+fn Bending.has_room_in_wedges(self, index: Int, point: Point, center: Point, way: Int) -> Bool {
+  edge = rings.edge(@ring, index)
+  gap = distance.whole(@clearance)
+  for steps in 1..@ring.size {
+    at = (index + way * steps).floor_mod(@ring.size)
+    other = rings.edge(@ring, at)
+    line = if way > 0 {
+      Segment { from: other.from, to: center }
+    } else {
+      Segment { from: center, to: other.to }
+    }
+
+    if [edge.from, point, edge.to].all(corner => gap.surely_fits_left_of(line, corner)) { break }
+
+    pieces = if @bends[at] is some(bend) { halves(other, bend) } else { [other, other] }
+    for half in halves(edge, point) {
+      if not pieces.all(piece => has_room(half, point, piece, gap)) { return false }
+    }
+  }
+
+  true
+}
+
+// Says whether a new corner is clear of another edge, and that edge's ends of a new wall.
+fn has_room(wall: Segment, corner: Point, other: Segment, gap: Gap) -> Bool {
+  gap.fits_beside(corner, other)
+    and walls.is_clear(other.from, wall, gap)
+    and walls.is_clear(other.to, wall, gap)
 }
 
 // Says whether a new edge from a vertex of the ring would meet no edge but that vertex's own.

@@ -16,11 +16,17 @@ type Feature = nearly_collinear | needle
 
 // Returns the ring with the shape's nearly collinear corners and needles, or none if too few of its
 // edges could take one. The ring may not have a straight corner.
-pub fn add(drawing: Drawing, shape: Shape, bounds: Bounds, edit rng: Rng) -> List<Point>? {
+pub fn add(
+  drawing: Drawing,
+  shape: Shape,
+  bounds: Bounds,
+  clearance: Int,
+  edit rng: Rng,
+) -> List<Point>? {
   if shape.needles == 0 and shape.nearly_collinear == 0 { return drawing.points }
 
   // Needles need more room, so they get the first choice of edges.
-  var work = Bending.new(drawing, shape.kind, bounds, shape.vertices)
+  var work = Bending.new(drawing, shape.kind, bounds, clearance, shape.vertices)
   if not bend_edges(edit work, :needle, shape.needles, edit rng) { return none }
   if not bend_edges(edit work, :nearly_collinear, shape.nearly_collinear, edit rng) { return none }
   work.points()

@@ -24,7 +24,7 @@ pub fn draw(shape: Shape, bounds: Bounds, clearance: Int, edit rng: Rng) -> Draw
   loop {
     coarse = try draw_bare(bare, scale.shrink(bounds), scale.steps_in(clearance), edit rng)
     drawing = scale.enlarge(coarse, bounds, edit rng)
-    corners = try hairlines.add(drawing, shape, bounds, edit rng)
+    corners = try hairlines.add(drawing, shape, bounds, clearance, edit rng)
     if collinear.add(corners, shape.collinear, edit rng) is some(points) {
       // Any vertex may come first, so that code under test can't rely on where a ring starts.
       start = rng.below(points.size)

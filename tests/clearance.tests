@@ -64,6 +64,11 @@ test "collinear vertices may be closer together than the clearance" {
   expect_met(roomy(outline, 64, 64, 16), each(0..100))
 }
 
+test "a convex outline can have nearly collinear corners and a clearance" {
+  outline = Shape { kind: :convex, vertices: 30, collinear: 6, nearly_collinear: 3 }
+  expect_met(Request { ..roomy(outline, 2000, 2000, 100), attempts: 20 }, each(0..100))
+}
+
 test "a crowded outline keeps its clearance" {
   set_time_limit(120s)
   (kind, vertices) = each((Kind.convex, 40), (Kind.right_angled, 1000))
