@@ -69,9 +69,6 @@ fn attempt(request: Request, edit rng: random.Rng) -> Polygon {
 
   // A bad drawing would be a bug, which another attempt would only hide.
   made = polygon.assemble(outer, inner) else panic("an invalid polygon was drawn")
-
-  // The generators don't aim for the clearance yet, so it's only kept by luck.
-  if not conformance.has_room(request, made) { fail Stuck { part: :outline } }
   if not conformance.is_met(request, made) {
     panic("a polygon was drawn that doesn't meet the request")
   }

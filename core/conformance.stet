@@ -18,7 +18,7 @@ pub fn is_met(wanted: Request, made: Polygon) -> Bool {
   is_as_asked(wanted.outline, made.outline, wanted.bounds) and has_room(wanted, made)
 }
 
-pub fn has_room(wanted: Request, made: Polygon) -> Bool {
+fn has_room(wanted: Request, made: Polygon) -> Bool {
   claim if result { leaves_room(wanted, made) }
 
   wanted.clearance == 0

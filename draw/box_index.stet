@@ -89,6 +89,8 @@ pub fn BoxIndex.find_near(self, box: Bounds, reach: Int, matches: fn(T) -> Bool)
   @find(grown(box, reach, @grid.area), matches)
 }
 
+pub fn box_at(point: Point) -> Bounds { Segment { from: point, to: point }.bounds() }
+
 // Returns the box with each side moved out by `reach`, but not past the area that holds it.
 pub fn grown(box: Bounds, reach: Int, area: Bounds) -> Bounds {
   Bounds {

@@ -6,7 +6,7 @@ import ../core/geometry { Bounds, Point, Segment }
 import ../core/polygon { Drawing }
 import ../core/request { Shape }
 import ../core/rings
-import ./box_index { BoxIndex }
+import ./box_index { BoxIndex, box_at }
 import ./scatter
 import ./shapes
 
@@ -94,8 +94,6 @@ fn Field.is_solid(self, point: Point) -> Bool {
   @is_clear(box_at(point))
     and @edges.count(ray.bounds(), edge => rings.ray_crosses(point, edge)) % 2 == 1
 }
-
-fn box_at(point: Point) -> Bounds { Segment { from: point, to: point }.bounds() }
 
 // Returns a clear box around a solid point, of at most this size.
 fn Field.clearing(self, point: Point, width: Int, height: Int) -> Bounds {

@@ -6,6 +6,7 @@ import ../core/request { Shape }
 import ./collinear
 import ./convex
 import ./general
+import ./growth
 import ./hairlines
 import ./right_angled
 import ./star
@@ -41,6 +42,8 @@ fn draw_bare(bare: Shape, bounds: Bounds, clearance: Int, edit rng: Rng) -> Draw
     :convex if clearance > 0 => Drawing {
       points: try convex.draw_spaced(corners, bounds, clearance, edit rng),
     }
+    :star | :general if clearance > 0 =>
+      growth.draw(bare.kind, corners, bounds, clearance, edit rng)
     :convex => Drawing { points: try convex.draw(corners, bounds, edit rng) }
     :star => star.draw(corners, bounds, edit rng)
     :right_angled => Drawing { points: try right_angled.draw(corners, bounds, clearance, edit rng) }

@@ -69,9 +69,15 @@ test "a convex outline can have nearly collinear corners and a clearance" {
   expect_met(Request { ..roomy(outline, 2000, 2000, 100), attempts: 20 }, each(0..100))
 }
 
+test "so can a general one" {
+  outline = Shape { kind: :general, vertices: 30, collinear: 6, nearly_collinear: 3 }
+  expect_met(roomy(outline, 2000, 2000, 20), each(0..100))
+}
+
 test "a crowded outline keeps its clearance" {
   set_time_limit(120s)
-  (kind, vertices) = each((Kind.convex, 40), (Kind.right_angled, 1000))
+  (kind, vertices) =
+    each((Kind.convex, 40), (Kind.star, 100), (Kind.right_angled, 1000), (Kind.general, 1000))
   expect_met(roomy(Shape { kind, vertices }, 1000, 1000, 8), each(0..10))
 }
 
@@ -104,4 +110,28 @@ test "a cramped request with a clearance is met in full, or fails" (
 
   polygon = generate(request, seed) catch _ { return }
   expect judge.fault(request, polygon) == none
+}
+
+test "any kinds and features can have a clearance, anywhere on the grid" (
+  outline: Sketch,
+  holes: Sketches,
+  collinear: Few,
+  nearly: Few,
+  seed: Int,
+) {
+  low = -2_147_483_648
+  high = 2_147_483_647
+  for bounds in [
+    Bounds { min_x: high - 2000, min_y: low, max_x: high, max_y: low + 2000 },
+    Bounds { min_x: low, min_y: low, max_x: high, max_y: high },
+  ] {
+    request = Request {
+      outline: shape_of(outline, collinear, nearly),
+      holes: holes.map(hole => shape_of(hole, collinear, nearly)),
+      bounds,
+      clearance: bounds.width() / 100,
+    }
+
+    expect_met(request, seed)
+  }
 }

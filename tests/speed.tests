@@ -8,8 +8,8 @@ const strip = Bounds.sized(side, 10)
 
 // In a test, this limit is counted in calls and loop passes, so it's the same on every machine. A
 // plain polygon of these sizes uses at most a third of it.
-fn expect_quick(outline: Shape, bounds: Bounds, seed: Int) {
-  request = Request { outline, bounds }
+fn expect_quick(outline: Shape, bounds: Bounds, seed: Int, clearance: Int = 0) {
+  request = Request { outline, bounds, clearance }
   limits = tasks.Limits { cpu: :total(24us * outline.vertices) }
   vertices = tasks.isolated(limits, f: () => generate(request, seed).outline.points.size)
   expect vertices == outline.vertices
@@ -29,6 +29,14 @@ test "a star with many nearly collinear corners is quick" {
 
 test "a general polygon in a thin box is quick" {
   expect_quick(Shape { kind: :general, vertices: 40_000 }, strip, 1)
+}
+
+test "a shape with a clearance is quick" {
+  set_time_limit(120s)
+  kind = each(Kind.all)
+  nearly_collinear = if kind == :right_angled { 0 } else { 1_000 }
+  outline = Shape { kind, vertices: 32_000, collinear: 1_000, nearly_collinear }
+  expect_quick(outline, square, 1, clearance: 1_000)
 }
 
 type Magnitude = Int where 1 <= it <= 15
