@@ -1,6 +1,6 @@
 // The finished polygon. Only this module can make one, and it checks every one that it makes.
 import ./contact { has_no_contact }
-import ./geometry { Point }
+import ./geometry { Point, Segment, are_apart }
 import ./rings {
   corner_at, is_inside, lies_between, ring_is_on_one_side, rings_are_apart, shoelace, turn_at,
 }
@@ -34,14 +34,23 @@ pub type Polygon {
 
   // Twice the area of the solid part.
   pub readonly twice_area: i128,
+
+  // Places to stand. They're different points, strictly inside the solid part.
+  pub readonly spots: List<Point>,
 }
   claim has_no_contact(rings_of(@outline, @holes))
   claim shoelace(@outline.points) > 0 and every hole in @holes { shoelace(hole.points) < 0 }
   claim holes_are_placed(@outline, @holes)
   claim @twice_area == @outline.twice_area - @holes.sum(hole => hole.twice_area)
+  claim every spot in @spots { is_in_solid(spot, @outline, @holes) }
+  claim are_different(@spots)
 
-// Returns none unless the rings make a valid polygon, and run the right way round.
-pub fn assemble(take outer: Drawing, take inner: List<Drawing>) -> Polygon? {
+// Returns none unless the rings make a valid polygon, run the right way round and hold the spots.
+pub fn assemble(
+  take outer: Drawing,
+  take inner: List<Drawing>,
+  take spots: List<Point> = [],
+) -> Polygon? {
   claim if result is some(made) {
     made.outline.points == (old outer).points
       and made.holes.size == (old inner).size
@@ -57,8 +66,9 @@ pub fn assemble(take outer: Drawing, take inner: List<Drawing>) -> Polygon? {
   if not contact.is_free_of_contact(rings_of(outline, holes)) { return none }
   proof contact.any_two_are_apart(rings_of(outline, holes))
   if not are_holes_placed(outline, holes) { return none }
+  if not are_spots_placed(outline, holes, spots) { return none }
   twice_area = outline.twice_area - holes.sum(hole => hole.twice_area)
-  Polygon { outline, holes, twice_area }
+  Polygon { outline, holes, twice_area, spots }
 }
 
 // Returns none if the ring has no area, repeats a point or doubles back along an edge.
@@ -112,6 +122,62 @@ fn are_holes_placed(outline: Outline, holes: [Outline]) -> Bool {
   }
 
   true
+}
+
+fn are_spots_placed(outline: Outline, holes: [Outline], spots: [Point]) -> Bool {
+  claim if result {
+    every spot in spots { is_in_solid(spot, outline, holes) }
+  }
+
+  claim if result { are_different(spots) }
+
+  var seen = Set<Point>()
+  for i, spot in spots {
+    invariant every done in 0..i {
+      seen.has(spots[done]) and is_in_solid(spots[done], outline, holes)
+    }
+
+    invariant are_different(spots[..i])
+
+    if seen.has(spot) or not is_on_side(spot, outline.points, true) { return false }
+    if not holes.all(hole => is_on_side(spot, hole.points, false)) { return false }
+    seen.add(spot)
+  }
+
+  true
+}
+
+// Says whether a point is strictly inside a ring, or else strictly outside it.
+fn is_on_side(point: Point, ring: [Point], inside: Bool) -> Bool {
+  claim if result { is_off(point, ring) and is_inside(point, ring) == inside }
+
+  for index in 0..ring.size {
+    if rings.edge(ring, index).meets(Segment { from: point, to: point }) { return false }
+  }
+
+  rings.encloses(ring, point) == inside
+}
+
+// The point is strictly inside the outline, and strictly outside every hole.
+spec fn is_in_solid(point: Point, outline: Outline, holes: [Outline]) -> Bool {
+  is_inside(point, outline.points) and is_off(point, outline.points) and every hole in holes {
+    not is_inside(point, hole.points) and is_off(point, hole.points)
+  }
+}
+
+spec fn is_off(point: Point, ring: [Point]) -> Bool {
+  every i in 0..ring.size {
+    are_apart(
+      Segment { from: point, to: point },
+      Segment { from: ring[i], to: ring[(i + 1) % ring.size] },
+    )
+  }
+}
+
+spec fn are_different(points: [Point]) -> Bool {
+  every i in 0..points.size {
+    every j in 0..i { points[i] != points[j] }
+  }
 }
 
 // No hole's edge meets one of the outline, or of another hole.

@@ -47,6 +47,22 @@ test "holes may not touch, or hold each other" {
   expect assemble_rings(square(0, 9), [hole(3, 5), hole(1, 8)]) is none
 }
 
+fn can_stand(spots: [Point]) -> Bool {
+  assemble(Drawing { points: square(0, 9) }, [Drawing { points: hole(3, 6) }], spots) is not none
+}
+
+test "a spot has to be strictly inside the outline, and strictly outside the holes" {
+  x = each(-1..11)
+  y = each(-1..11)
+  expect can_stand([Point { x, y }])
+    == (0 < x < 9 and 0 < y < 9 and not (3 <= x <= 6 and 3 <= y <= 6))
+}
+
+test "no spot may be repeated" {
+  expect can_stand(plain.points_of([(1, 1), (1, 2), (2, 1)]))
+  expect not can_stand(plain.points_of([(1, 1), (1, 2), (1, 1)]))
+}
+
 // Pick's theorem gets the area by counting grid points, and has nothing in common with the formula.
 test "every quadrilateral on a 3 by 3 grid that's accepted obeys Pick's theorem" {
   grid = List.filled_by(9, i => Point { x: i % 3, y: i / 3 })
