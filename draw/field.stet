@@ -1,0 +1,79 @@
+// The solid part of a polygon, indexed to find the places in it that are clear of its edges.
+import ../core/distance { Gap }
+import ../core/geometry { Bounds, Point, Segment }
+import ../core/rings
+import ./box_index { BoxIndex, box_at }
+
+// It has the edges of the outline and of the holes so far, which are all within the area. A place
+// is clear if it touches none of them, and is at least the gap from each.
+pub type Field { pub readonly area: Bounds, edges: BoxIndex<Segment>, gap: Gap }
+
+pub fn Field.new(outer: [Point], edge_count: Size, gap: Gap) -> Field {
+  var area = box_at(outer[0])
+  for point in outer { area = union(area, box_at(point)) }
+  Field { area, edges: box_index.of_edges(outer, area, edge_count), gap }
+}
+
+fn union(one: Bounds, other: Bounds) -> Bounds {
+  Bounds {
+    min_x: min(one.min_x, other.min_x),
+    min_y: min(one.min_y, other.min_y),
+    max_x: max(one.max_x, other.max_x),
+    max_y: max(one.max_y, other.max_y),
+  }
+}
+
+pub fn Field.add(edit self, ring: [Point]) {
+  for index in 0..ring.size {
+    edge = rings.edge(ring, index)
+    @edges.add(edge.bounds(), edge)
+  }
+}
+
+// Says whether a point is inside the outline, outside every hole, and clear of their edges.
+pub fn Field.is_solid(self, point: Point) -> Bool {
+  ray = Segment { from: point, to: Point { x: @area.max_x, y: point.y } }
+  @is_clear(box_at(point))
+    and @edges.count(ray.bounds(), edge => rings.ray_crosses(point, edge)) % 2 == 1
+}
+
+pub fn Field.is_clear(self, box: Bounds) -> Bool {
+  @edges.find_near(box, @gap.halves / 2, edge => touches(edge, box) or is_near(edge, box, @gap))
+    is none
+}
+
+// An edge whose own box overlaps this one misses it only if all four corners are on one side of it.
+fn touches(edge: Segment, box: Bounds) -> Bool {
+  bottom = Segment {
+    from: Point { x: box.min_x, y: box.min_y },
+    to: Point { x: box.max_x, y: box.min_y },
+  }
+
+  top = Segment {
+    from: Point { x: box.min_x, y: box.max_y },
+    to: Point { x: box.max_x, y: box.max_y },
+  }
+
+  edge.bounds().overlaps(box)
+    and (edge.side_of(bottom) == :neither or edge.side_of(bottom) != edge.side_of(top))
+}
+
+// If they don't touch, an edge and a box are closest at a corner of one of them.
+fn is_near(edge: Segment, box: Bounds, gap: Gap) -> Bool {
+  if gap.halves == 0 { return false }
+  corners_of(box).any(corner => not gap.fits_beside(corner, edge))
+    or [edge.from, edge.to].any(end => not gap.fits_between(end, nearest_in(box, end)))
+}
+
+fn corners_of(box: Bounds) -> [Point; 4] {
+  [
+    Point { x: box.min_x, y: box.min_y },
+    Point { x: box.max_x, y: box.min_y },
+    Point { x: box.max_x, y: box.max_y },
+    Point { x: box.min_x, y: box.max_y },
+  ]
+}
+
+fn nearest_in(box: Bounds, point: Point) -> Point {
+  Point { x: point.x.clamp(box.min_x, box.max_x), y: point.y.clamp(box.min_y, box.max_y) }
+}
