@@ -13,6 +13,7 @@ import ./core/polygon
 import ./core/request as asked
 import ./draw/holes
 import ./draw/shapes
+import ./draw/spots
 
 pub type Coordinate = geometry.Coordinate
 pub type Point = geometry.Point
@@ -23,6 +24,7 @@ pub type Shape = asked.Shape
 pub type Kind = asked.Kind
 pub type Attempts = asked.Attempts
 pub type Clearance = asked.Clearance
+pub type SpotCount = asked.SpotCount
 
 pub type Polygon = polygon.Polygon
 pub type Outline = polygon.Outline
@@ -59,7 +61,7 @@ pub fn generate(request: Request, seed: Int) -> Polygon fails Impossible | OutOf
 
 type Stuck { part: Part }
 
-// Draws a new outline, and cuts the holes in it.
+// Draws a new outline, cuts the holes in it, and finds the spots.
 fn attempt(request: Request, edit rng: random.Rng) -> Polygon {
   outer = shapes.draw(request.outline, request.bounds, request.clearance, edit rng)
     else fail Stuck { part: :outline }
@@ -67,8 +69,12 @@ fn attempt(request: Request, edit rng: random.Rng) -> Polygon {
     fail Stuck { part: :hole(no_room.hole) }
   }
 
+  // The spots come last, so that they don't change what a seed draws.
+  standing = spots.place(request.spots, outer, inner, request.clearance, edit rng)
+    else fail Stuck { part: :spots }
+
   // A bad drawing would be a bug, which another attempt would only hide.
-  made = polygon.assemble(outer, inner) else panic("an invalid polygon was drawn")
+  made = polygon.assemble(outer, inner, standing) else panic("an invalid polygon was drawn")
   if not conformance.is_met(request, made) {
     panic("a polygon was drawn that doesn't meet the request")
   }

@@ -1,6 +1,6 @@
 // The last check, which is that a valid polygon is also the one that was asked for.
-import ./distance
-import ./geometry { Bounds, Point }
+import ./distance { are_spaced, is_away_from }
+import ./geometry { Bounds, Point, Segment }
 import ./polygon { Outline, Polygon, rings_of }
 import ./request { Kind, Request, Shape }
 import ./rings { corner_at, is_nearly_collinear, is_needle_tip, lies_between, shoelace, turn_at }
@@ -10,7 +10,7 @@ import ./walls
 pub fn is_met(wanted: Request, made: Polygon) -> Bool {
   claim if result { meets(wanted, made) }
 
-  if made.holes.size != wanted.holes.size { return false }
+  if made.holes.size != wanted.holes.size or made.spots.size != wanted.spots { return false }
   for index, hole in made.holes {
     if not is_as_asked(wanted.holes[index], hole, wanted.bounds) { return false }
   }
@@ -21,8 +21,42 @@ pub fn is_met(wanted: Request, made: Polygon) -> Bool {
 fn has_room(wanted: Request, made: Polygon) -> Bool {
   claim if result { leaves_room(wanted, made) }
 
-  wanted.clearance == 0
-    or walls.have_clearance(rings_of(made.outline, made.holes), distance.whole(wanted.clearance))
+  if wanted.clearance == 0 { return true }
+
+  all_rings = rings_of(made.outline, made.holes)
+  walls.have_clearance(all_rings, distance.whole(wanted.clearance))
+    and are_off_walls(made.spots, all_rings, wanted.clearance)
+    and are_spread_out(made.spots, wanted.clearance)
+}
+
+fn are_off_walls(spots: [Point], all_rings: [List<Point>], clearance: Int) -> Bool {
+  claim if result { keep_off_walls(spots, all_rings, clearance) }
+
+  if spots.is_empty() { return true }
+  all_walls = walls.of_rings(all_rings)
+
+  // The search lets a point be at a wall's end.
+  taken = Set.of(spots)
+  all_walls.all(wall => not taken.has(wall.from) and not taken.has(wall.to))
+    and walls.are_clear(spots, all_walls, distance.half_of(clearance))
+}
+
+// To the other spots, each is a wall of no length.
+fn are_spread_out(spots: [Point], clearance: Int) -> Bool {
+  claim if result { keep_apart(spots, clearance) }
+
+  posts = spots.map(spot => Segment { from: spot, to: spot })
+  prove every one in spots {
+    every other in spots {
+      posts.has(Segment { from: other, to: other })
+        and is_away_from(one, Segment { from: other, to: other }, 2 * clearance)
+          == are_spaced(one, other, 2 * clearance)
+    }
+  } by {
+    distance.point_is_wall(one, other, 2 * clearance)
+  }
+
+  walls.are_clear(spots, posts, distance.whole(clearance))
 }
 
 fn is_as_asked(shape: Shape, outline: Outline, bounds: Bounds) -> Bool {
@@ -75,12 +109,34 @@ pub spec fn meets(wanted: Request, made: Polygon) -> Bool {
   fits(wanted.outline, made.outline, wanted.bounds)
     and made.holes.size == wanted.holes.size
     and every index, hole in made.holes { fits(wanted.holes[index], hole, wanted.bounds) }
+    and made.spots.size == wanted.spots
     and leaves_room(wanted, made)
 }
 
 spec fn leaves_room(wanted: Request, made: Polygon) -> Bool {
+  all_rings = rings_of(made.outline, made.holes)
   wanted.clearance == 0
-    or walls.keep_clearance(rings_of(made.outline, made.holes), 2 * wanted.clearance)
+    or (walls.keep_clearance(all_rings, 2 * wanted.clearance)
+      and keep_off_walls(made.spots, all_rings, wanted.clearance)
+      and keep_apart(made.spots, wanted.clearance))
+}
+
+// Each spot is at least half the clearance from every wall.
+spec fn keep_off_walls(spots: [Point], all_rings: [List<Point>], clearance: Int) -> Bool {
+  every spot in spots {
+    every ring in all_rings {
+      every i in 0..walls.corners_in(ring).size {
+        is_away_from(spot, walls.wall_at(ring, i), clearance)
+      }
+    }
+  }
+}
+
+// Any two are the whole clearance apart. That none is listed twice is a claim of the Polygon.
+spec fn keep_apart(spots: [Point], clearance: Int) -> Bool {
+  every one in spots {
+    every other in spots { one == other or are_spaced(one, other, 2 * clearance) }
+  }
 }
 
 pub spec fn fits(shape: Shape, outline: Outline, bounds: Bounds) -> Bool {

@@ -51,3 +51,29 @@ test "the last check refuses a polygon with too little clearance" {
   expect is_met(Request { ..wanted, clearance: 2 }, crown(none))
   expect not is_met(Request { ..wanted, clearance: 3 }, crown(none))
 }
+
+fn room_with(spots: [(Int, Int)]) -> Polygon {
+  outer = Drawing { points: plain.points_of([(0, 0), (30, 0), (30, 30), (0, 30)]) }
+  hole = Drawing { points: plain.points_of([(20, 20), (20, 25), (25, 25), (25, 20)]) }
+  polygon.assemble(outer, [hole], plain.points_of(spots)) else panic("it's valid")
+}
+
+test "the last check refuses spots that are too few, too many or too near anything" {
+  square = Shape { kind: :right_angled, vertices: 4 }
+  wanted = Request {
+    outline: square,
+    holes: [square],
+    bounds: Bounds.sized(30, 30),
+    clearance: 5,
+    spots: 2,
+  }
+
+  expect is_met(wanted, room_with([(3, 3), (6, 7)]))
+  expect is_met(wanted, room_with([(3, 3), (18, 18)]))
+
+  expect not is_met(wanted, room_with([(3, 3)]))
+  expect not is_met(wanted, room_with([(3, 3), (6, 7), (15, 15)]))
+  expect not is_met(wanted, room_with([(3, 3), (6, 6)]))
+  expect not is_met(wanted, room_with([(2, 3), (6, 7)]))
+  expect not is_met(wanted, room_with([(3, 3), (18, 19)]))
+}

@@ -32,6 +32,13 @@ proof fn nearest_point_decides(point: Point, wall: Segment, halves: Int) {
   }
 }
 
+pub proof fn point_is_wall(point: Point, other: Point, halves: Int) {
+  claim is_away_from(point, Segment { from: other, to: other }, halves)
+    == are_spaced(point, other, halves)
+
+  nearest_point_decides(point, Segment { from: other, to: other }, halves)
+}
+
 proof fn no_place_is_nearer(point: Point, wall: Segment, place: Place, halves: Int) {
   require nearest_is_away(point, wall, halves)
   claim not is_nearer(point, wall, place, halves)

@@ -35,6 +35,7 @@ fn feature_count(shape: Shape) -> Int { shape.collinear + shape.nearly_collinear
 
 pub type Attempts = Int where it >= 1
 pub type Clearance = Int where it >= 0
+pub type SpotCount = Int where it >= 0
 
 pub data Request {
   outline: Shape,
@@ -51,16 +52,21 @@ pub data Request {
   // Every corner is at least this far from every wall that doesn't end at it. A corner is a vertex
   // that turns, and a wall runs from one corner to the next.
   clearance: Clearance = 0,
+
+  // How many places to stand to find in the solid part. Each is at least half the clearance from
+  // every wall, and the whole clearance from the others.
+  spots: SpotCount = 0,
 }
 
-// One outline of a request. A hole is named by its index.
-pub type Part = outline | hole(Size)
+// One outline of a request, or its spots. A hole is named by its index.
+pub type Part = outline | hole(Size) | spots
 
 Part is Shown {
   fn text(self) -> Text {
     match self {
       :outline => "the outline"
       :hole(index) => "hole {index}"
+      :spots => "the set of spots"
     }
   }
 }
@@ -79,7 +85,10 @@ pub table Reason         | explanation: Str {
 pub data Impossible { part: Part, reason: Reason }
 
 Impossible is Shown {
-  fn text(self) -> Text { "{@part} is impossible: {@reason.explanation}" }
+  fn text(self) -> Text {
+    counted = if @part == :spots and @reason == :too_many_vertices { " and spots" } else { "" }
+    "{@part} is impossible: {@reason.explanation}{counted}"
+  }
 }
 
 // No polygon was found, though one may exist. `part` is where the last attempt got stuck.
@@ -91,9 +100,9 @@ OutOfAttempts is Shown {
   }
 }
 
-// The most vertices that a polygon and its holes may have together. At 16 bytes each, the points
-// alone would fill a 48-bit address space. A few times more would overflow the sizes of the lists
-// that the generators work in.
+// The most vertices and spots that a polygon and its holes may have together. At 16 bytes each, the
+// points alone would fill a 48-bit address space. A few times more would overflow the sizes of the
+// lists that the generators work in.
 pub const max_vertices = 1 << 44
 
 pub fn refuse_if_impossible(request: Request) {
@@ -103,7 +112,8 @@ pub fn refuse_if_impossible(request: Request) {
   claim if succeeds {
     request.outline.vertices >= 3
       and (every hole in request.holes { hole.vertices >= 3 })
-      and request.outline.vertices + request.holes.sum(hole => hole.vertices) <= 1 << 44
+      and request.outline.vertices + request.holes.sum(hole => hole.vertices) + request.spots
+        <= 1 << 44
   }
 
   claim if succeeds and request.clearance > 0 {
@@ -115,7 +125,11 @@ pub fn refuse_if_impossible(request: Request) {
     needed <= request.bounds.width() and needed <= request.bounds.height()
   }
 
-  Request { bounds, clearance, .. } = request
+  claim if succeeds {
+    request.spots <= (request.bounds.width() - 1) * (request.bounds.height() - 1)
+  }
+
+  Request { bounds, clearance, spots, .. } = request
   if refusal(request.outline, bounds, clearance) is some(reason) {
     fail Impossible { part: :outline, reason }
   }
@@ -141,6 +155,12 @@ pub fn refuse_if_impossible(request: Request) {
     if total > bounds.point_count() { fail Impossible { part, reason: :box_too_small } }
     if total > max_vertices { fail Impossible { part, reason: :too_many_vertices } }
   }
+
+  if spots > i128(bounds.width() - 1) * i128(bounds.height() - 1) {
+    fail Impossible { part: :spots, reason: :box_too_small }
+  }
+
+  if total + spots > max_vertices { fail Impossible { part: :spots, reason: :too_many_vertices } }
 }
 
 // A box that's too thin to have an inside becomes a single point, which holds no shape either.
@@ -212,7 +232,7 @@ fn may_hold_convex(bounds: Bounds, corners: Int) -> Bool {
 }
 
 // The reason is true of the part that's named. A hole has the box less its border, and its vertices
-// are counted together with those of the outline and the holes before it.
+// are counted together with those of the outline and the holes before it. The spots come last.
 pub spec fn is_fair(request: Request, why: Impossible) -> Bool {
   width = request.bounds.max_x - request.bounds.min_x
   height = request.bounds.max_y - request.bounds.min_y
@@ -224,6 +244,11 @@ pub spec fn is_fair(request: Request, why: Impossible) -> Bool {
       applies(why.reason, request.holes[index], width - 2, height - 2, request.clearance)
         or (why.reason == :box_too_small and 3 * request.clearance > min(width, height))
         or (why.reason == :box_too_small and total > (width + 1) * (height + 1))
+        or (why.reason == :too_many_vertices and total > 1 << 44)
+    }
+    :spots => {
+      total = request.outline.vertices + request.holes.sum(hole => hole.vertices) + request.spots
+      (why.reason == :box_too_small and request.spots > max(0, width - 1) * max(0, height - 1))
         or (why.reason == :too_many_vertices and total > 1 << 44)
     }
   }

@@ -38,7 +38,10 @@ pub fn BoxIndex.new(area: Bounds, expected: Size, boxes: [Bounds]) -> BoxIndex<T
 
 // Returns an index of a ring's edges, which suits about `expected` edges in all.
 pub fn of_edges(ring: [Point], area: Bounds, expected: Size) -> BoxIndex<Segment> {
-  edges = List.filled_by(ring.size, start => rings.edge(ring, start))
+  of_segments(List.filled_by(ring.size, start => rings.edge(ring, start)), area, expected)
+}
+
+pub fn of_segments(edges: [Segment], area: Bounds, expected: Size) -> BoxIndex<Segment> {
   var index = BoxIndex<Segment>.new(area, expected, edges.map(edge => edge.bounds()))
   for edge in edges { index.add(edge.bounds(), edge) }
   index

@@ -8,10 +8,11 @@ import ./box_index { BoxIndex, box_at }
 // is clear if it touches none of them, and is at least the gap from each.
 pub type Field { pub readonly area: Bounds, edges: BoxIndex<Segment>, gap: Gap }
 
-pub fn Field.new(outer: [Point], edge_count: Size, gap: Gap) -> Field {
-  var area = box_at(outer[0])
-  for point in outer { area = union(area, box_at(point)) }
-  Field { area, edges: box_index.of_edges(outer, area, edge_count), gap }
+// It's `expected` to end up with about that many edges.
+pub fn Field.new(edges: [Segment], expected: Size, gap: Gap) -> Field {
+  var area = edges[0].bounds()
+  for edge in edges { area = union(area, edge.bounds()) }
+  Field { area, edges: box_index.of_segments(edges, area, expected), gap }
 }
 
 fn union(one: Bounds, other: Bounds) -> Bounds {
@@ -31,10 +32,23 @@ pub fn Field.add(edit self, ring: [Point]) {
 }
 
 // Says whether a point is inside the outline, outside every hole, and clear of their edges.
-pub fn Field.is_solid(self, point: Point) -> Bool {
+pub fn Field.is_solid(self, point: Point) -> Bool { @is_clear(box_at(point)) and @encloses(point) }
+
+// Says no only if no point of the box is solid. For a box of one point, it's exact.
+pub fn Field.may_be_solid(self, box: Bounds) -> Bool {
+  // What's too near an edge is convex, so it holds the box if it holds the corners.
+  corners = corners_of(box)
+  covering = @edges.find_near(box, @gap.halves / 2, edge => {
+    corners.all(corner => touches(edge, box_at(corner)) or not @gap.fits_beside(corner, edge))
+  })
+
+  if covering is not none { return false }
+  @encloses(corners[0]) or @edges.find(box, edge => touches(edge, box)) is not none
+}
+
+fn Field.encloses(self, point: Point) -> Bool {
   ray = Segment { from: point, to: Point { x: @area.max_x, y: point.y } }
-  @is_clear(box_at(point))
-    and @edges.count(ray.bounds(), edge => rings.ray_crosses(point, edge)) % 2 == 1
+  @edges.count(ray.bounds(), edge => rings.ray_crosses(point, edge)) % 2 == 1
 }
 
 pub fn Field.is_clear(self, box: Bounds) -> Bool {
@@ -65,7 +79,7 @@ fn is_near(edge: Segment, box: Bounds, gap: Gap) -> Bool {
     or [edge.from, edge.to].any(end => not gap.fits_between(end, nearest_in(box, end)))
 }
 
-fn corners_of(box: Bounds) -> [Point; 4] {
+pub fn corners_of(box: Bounds) -> [Point; 4] {
   [
     Point { x: box.min_x, y: box.min_y },
     Point { x: box.max_x, y: box.min_y },

@@ -24,8 +24,11 @@ pub data NoRoom { hole: Size }
 pub fn place(wanted: [Shape], outer: [Point], clearance: Int, edit rng: Rng) -> List<Drawing> {
   if wanted.is_empty() { return [] }
 
-  var field =
-    Field.new(outer, outer.size + wanted.sum(shape => shape.vertices), distance.whole(clearance))
+  var field = Field.new(
+    List.filled_by(outer.size, start => rings.edge(outer, start)),
+    outer.size + wanted.sum(shape => shape.vertices),
+    distance.whole(clearance),
+  )
 
   // Together, the clearings should take about a third of the shape.
   solid_share = F64(rings.twice_signed_area(outer)) / 2.0 / F64(field.area.point_count())

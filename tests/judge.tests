@@ -42,6 +42,14 @@ pub fn fault(request: Request, polygon: Polygon) -> Text? {
     return "the total area is wrong"
   }
 
+  if polygon.spots.size != request.spots { return "it has {polygon.spots.size} spots" }
+  for i, spot in polygon.spots {
+    if not plain.can_stand(spot, rings, request.clearance) { return "spot {i} has no room" }
+    if not polygon.spots[..i].all(other => plain.can_both_stand(spot, other, request.clearance)) {
+      return "spot {i} is too near another"
+    }
+  }
+
   none
 }
 

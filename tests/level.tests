@@ -1,4 +1,4 @@
-// A game's level has an outline, holes and a clearance all at once.
+// A game's level has an outline, holes, a clearance and spots all at once.
 import polygons { Bounds, Kind, Request, Shape, generate }
 import ./judge
 
@@ -10,6 +10,7 @@ test "levels of every kind are varied, dented and large" {
     holes: List.filled(4, Shape { kind, vertices: 4 }),
     bounds: Bounds.sized(640, 480),
     clearance: 16,
+    spots: 10,
   }
 
   levels = List.filled_by(100, seed => generate(request, seed))
@@ -20,5 +21,10 @@ test "levels of every kind are varied, dented and large" {
   expect levels.sum(level => level.outline.twice_area) >= 100 * 2 * 640 * 480 / 4
   if kind != :convex {
     expect levels.sum(level => level.outline.inward_corners) >= 100 * 6
+  }
+
+  spots = levels.flat_map(level => level.spots)
+  for (left, bottom) in [(0, 0), (320, 0), (0, 240), (320, 240)] {
+    expect spots.count(spot => left < spot.x < left + 320 and bottom < spot.y < bottom + 240) >= 100
   }
 }

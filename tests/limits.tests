@@ -1,5 +1,5 @@
 // Requests whose counts are at the ends of their types.
-import polygons { Bounds, Impossible, Kind, Request, Shape, generate }
+import polygons { Bounds, Impossible, Kind, OutOfAttempts, Request, Shape, generate }
 
 const whole_grid = Bounds {
   min_x: -2_147_483_648,
@@ -34,4 +34,27 @@ test "the hole that takes the total past the limit is named" {
   }
 
   expect generate(request, 1) fails Impossible { part: :hole(1), reason: :too_many_vertices }
+}
+
+test "spots count toward the limit, after the holes" {
+  triangle = Shape { kind: :general, vertices: 3 }
+  spots = each((1 << 44) - 5, Int.max_value())
+  request = Request { outline: triangle, holes: [triangle], bounds: whole_grid, spots }
+  expect generate(request, 1) fails Impossible { part: :spots, reason: :too_many_vertices }
+
+  holes: List<Shape> = [Shape { ..triangle, vertices: 1 << 44 }]
+  expect generate(Request { ..request, holes }, 1) fails Impossible {
+    part: :hole(0),
+    reason: :too_many_vertices,
+  }
+}
+
+test "spots that are just within the limit, and can't fit, use up the budget and not the memory" {
+  outline = Shape { kind: :general, vertices: 3 }
+  request = Request { outline, bounds: whole_grid, clearance: 2_000, spots: (1 << 44) - 3 }
+  expect generate(request, 1) fails OutOfAttempts { part: :spots, attempts: 100 }
+}
+
+test "a negative clearance or count of spots is the caller's mistake" {
+  expect polygons.Clearance.of(-1) is none and polygons.SpotCount.of(-1) is none
 }

@@ -121,3 +121,22 @@ pub fn has_narrow_gap(rings: [List<Point>], clearance: Int) -> Bool {
     )
   })
 }
+
+// Says whether a point is strictly inside the first ring, strictly outside the others, and half the
+// clearance from every edge.
+pub fn can_stand(point: Point, rings: [List<Point>], clearance: Int) -> Bool {
+  for r, ring in rings {
+    for i, a in ring {
+      b = ring[(i + 1) % ring.size]
+      if lies_on(point, a, b) or is_nearer(point, a, b, clearance) { return false }
+    }
+
+    if is_inside(point, ring) != (r == 0) { return false }
+  }
+
+  true
+}
+
+pub fn can_both_stand(one: Point, other: Point, clearance: Int) -> Bool {
+  one != other and dot(one, other, other) >= i128(clearance) * i128(clearance)
+}

@@ -1,0 +1,77 @@
+// The spots are in the solid part, and leave room for a player on each.
+import polygons { Bounds, Impossible, OutOfAttempts, Request, Shape, generate }
+import ./judge { expect_met }
+import ./plain
+
+fn room(width: Int, height: Int, clearance: Int, spots: Int) -> Request {
+  outline = Shape { kind: :right_angled, vertices: 4 }
+  Request { outline, bounds: Bounds.sized(width, height), clearance, spots }
+}
+
+test "the one place to stand is found" {
+  side = each(16, 2_000_000_000)
+  polygon = generate(room(side, side, side, 1), each(0..100))
+  expect polygon.twice_area == 2 * i128(side) * side
+  expect polygon.spots == plain.points_of([(side / 2, side / 2)])
+}
+
+test "so is a line of them, down a long corridor that's just wide enough" {
+  expect_met(room(2_000_000_000, 100_000_000, 100_000_000, 3), 1)
+  too_odd = Request { ..room(2_000_000_000, 100_000_001, 100_000_001, 1), attempts: 2 }
+  expect generate(too_odd, 1) fails OutOfAttempts { part: :spots, attempts: 2 }
+}
+
+test "spots that don't fit use up the budget" {
+  request = each(room(16, 16, 16, 2), room(15, 15, 15, 1), room(4, 4, 2, 9))
+  expect generate(request, each(0..100)) fails OutOfAttempts { part: :spots, attempts: 100 }
+}
+
+test "more spots than the box has inner points are refused" {
+  request = each(room(16, 16, 0, 226), room(16, 1, 0, 1), room(16, 16, 0, Int.max_value()))
+  expect generate(request, 1) fails Impossible { part: :spots, reason: :box_too_small }
+}
+
+fn holed_star() -> Request {
+  Request {
+    outline: Shape { kind: :star, vertices: 12 },
+    holes: [Shape { kind: :right_angled, vertices: 6 }],
+    bounds: Bounds.sized(640, 480),
+  }
+}
+
+test "spots don't change a seed's polygon" {
+  seed = each(0..100)
+  (clearance, spots) = each((0, 50), (16, 10))
+  request = Request { ..holed_star(), clearance, spots }
+  polygon = generate(request, seed)
+  expect judge.fault(request, polygon) == none
+
+  bare = generate(Request { ..request, spots: 0 }, seed)
+  expect polygon.outline.points == bare.outline.points
+  expect polygon.holes[0].points == bare.holes[0].points
+}
+
+test "a level can't hold any number of players" {
+  request = Request { ..holed_star(), clearance: 16, spots: 5000 }
+  expect generate(request, 0) fails OutOfAttempts { part: :spots, attempts: 100 }
+}
+
+test "a clearance can be a quarter of the grid" {
+  low = -2_147_483_648
+  high = 2_147_483_647
+  request = Request {
+    outline: Shape { kind: :convex, vertices: 3 },
+    bounds: Bounds { min_x: low, min_y: low, max_x: high, max_y: high },
+    clearance: 1_000_000_000,
+    spots: 1,
+  }
+
+  expect_met(request, each(0..100))
+}
+
+test "failures name the spots" {
+  expect "{Impossible { part: :spots, reason: :too_many_vertices }}"
+    == "the set of spots is impossible: the polygon would have more than 2^44 vertices and spots"
+  expect "{OutOfAttempts { part: :spots, attempts: 2 }}"
+    == "gave up on the set of spots after 2 attempts"
+}
