@@ -39,11 +39,10 @@ pub fn Field.may_be_solid(self, box: Bounds) -> Bool {
   // What's too near an edge is convex, so it holds the box if it holds the corners.
   corners = corners_of(box)
   covering = @edges.find_near(box, @gap.halves / 2, edge => {
-    corners.all(corner => touches(edge, box_at(corner)) or not @gap.fits_beside(corner, edge))
+    corners.all(at => edge.meets(Segment { from: at, to: at }) or not @gap.fits_beside(at, edge))
   })
 
-  if covering is not none { return false }
-  @encloses(corners[0]) or @edges.find(box, edge => touches(edge, box)) is not none
+  covering is none and (@encloses(corners[0]) or @is_touched(box))
 }
 
 fn Field.encloses(self, point: Point) -> Bool {
@@ -52,12 +51,13 @@ fn Field.encloses(self, point: Point) -> Bool {
 }
 
 pub fn Field.is_clear(self, box: Bounds) -> Bool {
-  @edges.find_near(box, @gap.halves / 2, edge => touches(edge, box) or is_near(edge, box, @gap))
-    is none
+  if @is_touched(box) { return false }
+  @gap.halves == 0
+    or @edges.find_near(box, @gap.halves / 2, edge => is_near(edge, box, @gap)) is none
 }
 
 // An edge whose own box overlaps this one misses it only if all four corners are on one side of it.
-fn touches(edge: Segment, box: Bounds) -> Bool {
+fn Field.is_touched(self, box: Bounds) -> Bool {
   bottom = Segment {
     from: Point { x: box.min_x, y: box.min_y },
     to: Point { x: box.max_x, y: box.min_y },
@@ -68,13 +68,15 @@ fn touches(edge: Segment, box: Bounds) -> Bool {
     to: Point { x: box.max_x, y: box.max_y },
   }
 
-  edge.bounds().overlaps(box)
-    and (edge.side_of(bottom) == :neither or edge.side_of(bottom) != edge.side_of(top))
+  blocking = @edges.find(
+    box,
+    edge => edge.side_of(bottom) == :neither or edge.side_of(bottom) != edge.side_of(top),
+  )
+  blocking is not none
 }
 
 // If they don't touch, an edge and a box are closest at a corner of one of them.
 fn is_near(edge: Segment, box: Bounds, gap: Gap) -> Bool {
-  if gap.halves == 0 { return false }
   corners_of(box).any(corner => not gap.fits_beside(corner, edge))
     or [edge.from, edge.to].any(end => not gap.fits_between(end, nearest_in(box, end)))
 }
