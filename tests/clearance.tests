@@ -94,18 +94,20 @@ fn shape_of(sketch: Sketch, collinear: Few, nearly: Few) -> Shape {
   Shape { kind, vertices: 2 * pairs + collinear + nearly_collinear, collinear, nearly_collinear }
 }
 
-test "a cramped request with a clearance is met in full, or fails" (
+test "a cramped request with a clearance and spots is met in full, or fails" (
   outline: Sketch,
   holes: Sketches,
   features: (Few, Few),
   size: (Side, Side),
   clearance: Narrow,
+  spots: Few,
   seed: Int,
 ) {
   request = Request {
     ..roomy(shape_of(outline, features.0, features.1), size.0, size.1, clearance),
     holes: holes.map(hole => shape_of(hole, 0, 0)),
     attempts: 3,
+    spots,
   }
 
   polygon = generate(request, seed) catch _ { return }
@@ -130,6 +132,7 @@ test "any kinds and features can have a clearance, anywhere on the grid" (
       holes: holes.map(hole => shape_of(hole, collinear, nearly)),
       bounds,
       clearance: bounds.width() / 100,
+      spots: 5,
     }
 
     expect_met(request, seed)

@@ -5,7 +5,8 @@ import polygons { Bounds, Kind, Outline, Request, Shape, generate }
 fn outcome(request: Request, seed: Int) -> Text {
   polygon = generate(request, seed) catch problem { return "failed: {problem}" }
   outlines: List<Outline> = [polygon.outline] + polygon.holes
-  "made: {polygon.twice_area} {outlines.map(describe).join("; ")}"
+  spots = polygon.spots.map(spot => " at {spot.x},{spot.y}").join("")
+  "made: {polygon.twice_area} {outlines.map(describe).join("; ")}{spots}"
 }
 
 fn describe(outline: Outline) -> Text {
@@ -38,6 +39,22 @@ test "a seed repeats a polygon with holes and features, whatever is drawn in bet
   seed: Int,
 ) {
   request = with_every_hole(kind, if is_large { 300 } else { 20 })
+  first = outcome(request, seed)
+  expect first.starts_with("made")
+  expect outcome(request, seed +% 1) != first
+  expect outcome(request, seed) == first
+}
+
+test "a seed repeats a level with a clearance and spots" (kind: Kind, seed: Int) {
+  shape = Shape { ..with_every_feature(kind, 20), needles: 0 }
+  request = Request {
+    ..with_every_hole(kind, 20),
+    outline: shape,
+    holes: [shape],
+    clearance: 500,
+    spots: 30,
+  }
+
   first = outcome(request, seed)
   expect first.starts_with("made")
   expect outcome(request, seed +% 1) != first

@@ -1,5 +1,5 @@
 // The spots are in the solid part, and leave room for a player on each.
-import polygons { Bounds, Impossible, OutOfAttempts, Request, Shape, generate }
+import polygons { Bounds, Impossible, OutOfAttempts, Point, Request, Shape, generate }
 import ./judge { expect_met }
 import ./plain
 
@@ -49,6 +49,22 @@ test "spots don't change a seed's polygon" {
   bare = generate(Request { ..request, spots: 0 }, seed)
   expect polygon.outline.points == bare.outline.points
   expect polygon.holes[0].points == bare.holes[0].points
+}
+
+test "spots are spread evenly over the solid part" {
+  request = Request { ..holed_star(), spots: 4000 }
+  polygon = generate(request, each(0..3))
+  rings: List<List<Point>> = [polygon.outline.points, polygon.holes[0].points]
+
+  // Each of 16 parts of the box gets its share, as judged by every eighth grid point.
+  solid = List
+    .filled_by(80 * 60, i => Point { x: i % 80 * 8 + 4, y: i / 80 * 8 + 4 })
+    .filter(point => plain.can_stand(point, rings, 0))
+  for part in 0..16 {
+    share = 4000 * solid.count(at => at.x / 160 + at.y / 120 * 4 == part) / solid.size
+    found = polygon.spots.count(at => at.x / 160 + at.y / 120 * 4 == part)
+    expect (found - share).abs() <= 10 + 4 * share.isqrt()
+  }
 }
 
 test "a level can't hold any number of players" {
