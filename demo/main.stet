@@ -5,6 +5,7 @@ import polygons { Bounds, Kind, Outline, Polygon, Request, Shape }
 const side = 1000
 const margin = 120
 const tile = side + 2 * margin
+const player_color = "#e63946"
 
 fn main() -> u8 {
   seed = match Env.args() {
@@ -47,6 +48,18 @@ fn requests(kind: Kind) -> List<Request> {
       bounds,
       holes: List.filled(25, Shape { kind, vertices: 6 }),
     },
+    Request {
+      outline: Shape { kind, vertices: if kind == :convex { 40 } else { 120 } },
+      bounds,
+      clearance: 30,
+    },
+    Request {
+      outline: Shape { kind, vertices: 24 },
+      bounds,
+      holes: List.filled(4, Shape { kind, vertices: 4 }),
+      clearance: 50,
+      spots: 10,
+    },
   ]
 }
 
@@ -55,7 +68,7 @@ fn gallery(seed: Int) -> Html {
   for row, kind in Kind.all {
     for column, request in requests(kind) {
       polygon = polygons.generate(request, seed +% tiles.size)
-      tiles.push(picture(polygon, kind, column * tile + margin, row * tile + margin))
+      tiles.push(picture(polygon, request, column * tile + margin, row * tile + margin))
       width = max(width, (column + 1) * tile)
     }
   }
@@ -68,7 +81,7 @@ fn gallery(seed: Int) -> Html {
     """
 }
 
-fn picture(polygon: Polygon, kind: Kind, x: Int, y: Int) -> Html {
+fn picture(polygon: Polygon, request: Request, x: Int, y: Int) -> Html {
   outlines: List<Outline> = [polygon.outline] + polygon.holes
   path = outlines
     .map(outline => "M{outline.points.map(point => "{point.x},{point.y}").join(" ")}Z")
@@ -77,11 +90,18 @@ fn picture(polygon: Polygon, kind: Kind, x: Int, y: Int) -> Html {
   // The dots show the corners that are too slight to see.
   dots: List<Html> =
     polygon.outline.points.map(point => "<circle cx='{point.x}' cy='{point.y}' r='9'/>")
+
+  // Each spot has a round player on it, as wide as the clearance.
+  players: List<Html> = polygon.spots.map(spot => {
+    "<circle cx='{spot.x}' cy='{spot.y}' r='{request.clearance / 2}' fill='{player_color}'/>"
+  })
+
+  gap = if request.clearance > 0 { ", gap {request.clearance}" } else { "" }
   area = "{(polygon.twice_area / 2)}{if polygon.twice_area % 2 == 1 { ".5" } else { "" }}"
   """
     <g transform="translate({x} {y})" fill="#1d3557">
-    <path d="{path}" fill="{color(kind)}" stroke="#1d3557" stroke-width="4"/>{dots}
-    <text y="{side + 85}" font-family="sans-serif" font-size="56">area {area}, {polygon.outline.inward_corners} inward</text>
+    <path d="{path}" fill="{color(request.outline.kind)}" stroke="#1d3557" stroke-width="4"/>{dots}{players}
+    <text y="{side + 85}" font-family="sans-serif" font-size="56">area {area}, {polygon.outline.inward_corners} inward{gap}</text>
     </g>
 
     """
