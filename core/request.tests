@@ -27,6 +27,10 @@ fn expect_allowed(shape: Shape, width: Int, height: Int) {
 fn find_shapes(grid: [Point], edit path: List<Point>, edit found: Set<Shape>) {
   if path.size >= 3 and plain.twice_area(path) > 0 and is_simple(path) {
     found.extend(shapes_of(path, grid))
+
+    // None keeps a clearance that's more than the box's width or height.
+    far_corner = grid[grid.size - 1]
+    expect plain.has_narrow_gap([path], min(far_corner.x, far_corner.y) + 1)
   }
 
   last = path[path.size - 1]
