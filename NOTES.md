@@ -1,8 +1,9 @@
 # Notes
 
 ## Open questions
-- **When is it that spots "couldn't be placed"?** Finding the tightest packing is too hard in general, so it's taken to mean that the search for them failed, as for a hole. Spots that only fit in a very tight arrangement may be missed, and the attempt then fails.
+- **When is it that spots "couldn't be placed"?** Finding the tightest packing is too hard in general, so it's taken to mean that scattering them at random left no free point, as placing a hole can fail. They aren't rearranged, so spots that only fit when tightly packed are missed, and the attempt fails. Scattering fits about three fifths as many as the tightest packing would.
 - **Should a needle between collinear vertices be allowed with a clearance?** A needle is defined by its neighboring vertices. If those are collinear ones, its walls can be long and its corners far apart, so such a shape can keep a clearance. The package never draws one, and refuses every needle with a clearance, as it was asked to.
+- **Do many spots have to be quick in a very large outline?** They're taken not to, as was settled for holes, since checking each spot costs time in proportion to the whole polygon. README.md has the figures.
 
 ## Rules that must always hold
 1. No outline crosses or touches itself.
@@ -26,8 +27,6 @@ Rules 1 to 8 hold with a clearance and spots too.
 - A star or a general shape may come out convex by chance.
 - A ring may start at any of its vertices, including a collinear one.
 - One attempt draws a new outline and tries to place every hole in it, and then the spots. `OutOfAttempts` names the part where the last attempt got stuck.
-- Asking for spots changes a seed's polygon only if they couldn't be placed in it.
 - A caller doesn't choose a hole's size or place. Holes shrink as there are more of them, and each is drawn in an upright box that's clear of all other edges, by the clearance if there is one.
 - A box whose minimum is above its maximum, a budget below 1, or a negative clearance or count of spots is the caller's mistake, and panics where it's built.
-- A needle with a clearance is refused at once. So is an outline whose box is narrower or lower than the clearance, the first hole if it's narrower or lower than three times the clearance, and spots that outnumber the grid points strictly inside the box. Spots count toward the limit of 2^44 vertices, after the holes.
 - A seed's polygon may change from one version of the package to the next.
