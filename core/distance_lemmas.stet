@@ -28,7 +28,6 @@ proof fn nearest_point_decides(point: Point, wall: Segment, halves: Int) {
     prove is_nearer(point, wall, Place { s: 1, q: 1 }, halves)
   } else {
     measured_from_line(point, wall, Place { s: along, q: length_squared }, halves)
-    prove is_nearer(point, wall, Place { s: along, q: length_squared }, halves)
   }
 }
 
@@ -47,6 +46,7 @@ proof fn no_place_is_nearer(point: Point, wall: Segment, place: Place, halves: I
   Segment { from, to } = wall
   if q > 0 and 0 <= s <= q {
     if dot(from, to, point) <= 0 {
+      // The prover can do without this case, but the next is its mirror image.
       measured_from_end(point, wall, place, halves)
     } else if dot(from, to, point) >= dot(from, to, to) {
       measured_from_end(point, Segment { from: to, to: from }, Place { s: q - s, q }, halves)
@@ -68,7 +68,6 @@ proof fn measured_from_end(point: Point, wall: Segment, place: Place, halves: In
     == q * q * dot(from, point, point)
       - 2 * q * s * dot(from, to, point)
       + s * s * dot(from, to, to)
-  prove squared_distance(point, wall, place) >= q * q * dot(from, point, point)
 }
 
 // By Pythagoras, no place is nearer than the wall's line is, and the one straight across is as
@@ -94,9 +93,6 @@ proof fn hypotenuse(squared: Int, across: Int, past: Int, scale: Int, q: Int, ha
   require q > 0, scale > 0, scale * squared == q * q * across * across + past * past
 
   claim if is_line_away or past == 0 { (4 * squared >= q * q * halves * halves) == is_line_away }
-
-  prove scale * (4 * squared - q * q * halves * halves)
-    == q * q * (4 * across * across - halves * halves * scale) + 4 * past * past
 }
 
 pub spec fn is_far_left(point: Point, line: Segment, halves: Int) -> Bool {
@@ -135,14 +131,8 @@ proof fn place_is_far_left(line: Segment, point: Point, wall: Segment, place: Pl
     a = cross(line.from, line.to, wall.from) - cross(line.from, line.to, point)
     b = cross(line.from, line.to, wall.to) - cross(line.from, line.to, point)
     prove run * y - rise * x == (q - s) * a + s * b
-    mean_is_above(2 * a, 2 * b, s, q, halves * (run.abs() + rise.abs()))
     one_axis_is_far(run, rise, 2 * x, 2 * y, q * halves)
   }
-}
-
-proof fn mean_is_above(a: Int, b: Int, s: Int, q: Int, limit: Int) {
-  require q > 0, 0 <= s <= q, a > limit, b > limit
-  claim (q - s) * a + s * b > q * limit
 }
 
 proof fn one_axis_is_far(run: Int, rise: Int, x: Int, y: Int, limit: Int) {

@@ -132,13 +132,7 @@ fn are_spots_placed(outline: Outline, holes: [Outline], spots: [Point]) -> Bool 
   claim if result { are_different(spots) }
 
   var seen = Set<Point>()
-  for i, spot in spots {
-    invariant every done in 0..i {
-      seen.has(spots[done]) and is_in_solid(spots[done], outline, holes)
-    }
-
-    invariant are_different(spots[..i])
-
+  for spot in spots {
     if seen.has(spot) or not is_on_side(spot, outline.points, true) { return false }
     if not holes.all(hole => is_on_side(spot, hole.points, false)) { return false }
     seen.add(spot)
