@@ -1,9 +1,8 @@
 # Notes
 
 ## Open questions
-- **When is it that spots "couldn't be placed"?** Finding the tightest packing is too hard in general, so it's taken to mean that scattering them at random left no free point, as placing a hole can fail. They aren't rearranged, so spots that only fit when tightly packed are missed, and the attempt fails. Scattering fits about three fifths as many as the tightest packing would.
-- **Should a needle between collinear vertices be allowed with a clearance?** A needle is defined by its neighboring vertices. If those are collinear ones, its walls can be long and its corners far apart, so such a shape can keep a clearance. The package never draws one, and refuses every needle with a clearance, as it was asked to.
-- **Do many spots have to be quick in a very large outline?** They're taken not to, as was settled for holes, since checking each spot costs time in proportion to the whole polygon. README.md has the figures.
+- **What if nobody can stand at a star's center?** A hole may cover it, or a wall may be nearer than half the clearance. A spot there would break rule 10, and a first spot elsewhere would break rule 11. So that attempt fails, as it does for any spots that can't be placed, and the next one draws a new polygon. Holes aren't steered away from the center, so this fails about half the attempts at a star with holes, and more in a cramped one. The default budget usually covers that, but a small budget or a request that barely fitted can now run out.
+- **Should holes keep out of the view from the first spot?** They're taken not to. The center sees all of the outline only if no hole is in the way.
 
 ## Rules that must always hold
 1. No outline crosses or touches itself.
@@ -16,6 +15,7 @@
 8. I'm never told that my box is too small for a shape that fits in it.
 9. No corner is closer than my clearance to a wall that doesn't end at it.
 10. I get exactly the spots that I asked for, each in the solid part, half my clearance or more from every wall and my clearance or more from the others.
+11. In a star, my first spot is its center.
 
 Rules 1 to 8 hold with a clearance and spots too.
 
@@ -23,7 +23,7 @@ Rules 1 to 8 hold with a clearance and spots too.
 - An inward corner of a hole is a dent in the hole's own shape, so a convex hole has none.
 - A shape lies within its box, and needn't fill it.
 - A star's center is a grid point strictly inside it, so a star needs a box of at least 2 by 2.
-- A kind describes one outline, so a hole may cover a star's center or block the view from it.
+- A kind describes one outline, so a hole may block the view from a star's center. It may cover the center too, unless that's a spot.
 - A star or a general shape may come out convex by chance.
 - A ring may start at any of its vertices, including a collinear one.
 - One attempt draws a new outline and tries to place every hole in it, and then the spots. `OutOfAttempts` names the part where the last attempt got stuck.
