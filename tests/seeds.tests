@@ -89,14 +89,13 @@ test "every bit of the seed counts" {
   expect Set.of(seeds.map(seed => outcome(request, seed))).size == 65
 }
 
-fn fingerprint(kind: Kind) -> Int {
+fn hash_of(text: Str) -> Int {
   var hash = 0
-  for byte in outcome(with_every_hole(kind, 300), 7).bytes {
-    hash = (hash * 257 + Int(byte)) % 1_000_000_007
-  }
-
+  for byte in text.bytes { hash = (hash * 257 + Int(byte)) % 1_000_000_007 }
   hash
 }
+
+fn fingerprint(kind: Kind) -> Int { hash_of(outcome(with_every_hole(kind, 300), 7)) }
 
 // These were recorded in another run, so they catch what differs between runs or machines. A change
 // that's meant to draw other polygons should record them again.
@@ -105,4 +104,26 @@ test fingerprint {
   :star         => 93185913
   :right_angled => 154256718
   :general      => 738042491
+}
+
+// Covers the first 100 seeds of a level with a star-shaped hole.
+fn level_fingerprint(kind: Kind, clearance: Int, spots: Int) -> Int {
+  request = Request {
+    outline: Shape { kind, vertices: 24 },
+    holes: [Shape { kind: :star, vertices: 6 }],
+    bounds: Bounds.sized(640, 480),
+    clearance,
+    spots,
+  }
+
+  hash_of(List.filled_by(100, seed => outcome(request, seed)).join("\n"))
+}
+
+// These were recorded in the same way, before a star's first spot became its center.
+test level_fingerprint {
+  :convex, 16, 10       => 135035076
+  :right_angled, 16, 10 => 612835855
+  :general, 16, 10      => 410433148
+  :star, 16, 0          => 532782913
+  :star, 0, 0           => 416778296
 }
