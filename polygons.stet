@@ -69,9 +69,15 @@ fn attempt(request: Request, edit rng: random.Rng) -> Polygon {
     fail Stuck { part: :hole(no_room.hole) }
   }
 
-  // The spots come last, so that they don't change what a seed draws.
-  standing = spots.place(request.spots, outer, inner, request.clearance, edit rng)
-    else fail Stuck { part: :spots }
+  // The spots come last, so that they don't change what a seed draws. Only a star has a center.
+  standing = spots.place(
+    request.spots,
+    outer,
+    inner,
+    request.clearance,
+    edit rng,
+    first: outer.center,
+  ) else fail Stuck { part: :spots }
 
   // A bad drawing would be a bug, which another attempt would only hide.
   made = polygon.assemble(outer, inner, standing) else panic("an invalid polygon was drawn")

@@ -29,13 +29,15 @@ type Floor {
   spacing: Gap,
 }
 
-// Returns exactly `count` spots, or none if this try didn't find that many.
+// Returns exactly `count` spots, or none if this try didn't find that many. They start with
+// `first`, if it's given, so there are none if it has no room.
 pub fn place(
   count: Size,
   outer: Drawing,
   inner: [Drawing],
   clearance: Int,
   edit rng: Rng,
+  first: Point? = none,
 ) -> List<Point>? {
   if count == 0 { return [] }
 
@@ -46,6 +48,11 @@ pub fn place(
   all_walls = walls.of_rings(all_rings)
   var floor =
     Floor.new(Field.new(all_walls, all_walls.size, distance.half_of(clearance)), count, clearance)
+  if first is some(spot) {
+    if not floor.may_have_room(box_at(spot)) { return none }
+    floor.add(spot)
+  }
+
   floor.scatter(count, all_walls.size, edit rng)
   if floor.spots.size < count { return none }
   floor.spots

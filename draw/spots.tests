@@ -63,4 +63,9 @@ test "with no clearance, every inner point can be a spot" (
   found = place(free.size, drawn[0], drawn[1..], 0, edit rng) else panic("they fit")
   expect Set.of(found) == Set.of(free)
   expect place(free.size + 1, drawn[0], drawn[1..], 0, edit rng) is none
+
+  // Choosing the first doesn't keep the rest from any of them.
+  first = rng.choice(free) else return
+  led = place(free.size, drawn[0], drawn[1..], 0, edit rng, first) else panic("they fit")
+  expect led[0] == first and Set.of(led) == Set.of(free)
 }

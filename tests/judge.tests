@@ -43,6 +43,12 @@ pub fn fault(request: Request, polygon: Polygon) -> Text? {
   }
 
   if polygon.spots.size != request.spots { return "it has {polygon.spots.size} spots" }
+  if request.outline.kind == :star
+      and request.spots > 0
+      and polygon.outline.center != polygon.spots[0] {
+    return "the first spot isn't the center"
+  }
+
   for i, spot in polygon.spots {
     if not plain.can_stand(spot, rings, request.clearance) { return "spot {i} has no room" }
     if not polygon.spots[..i].all(other => plain.can_both_stand(spot, other, request.clearance)) {

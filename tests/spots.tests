@@ -1,5 +1,5 @@
 // The spots are in the solid part, and leave room for a player on each.
-import polygons { Bounds, Impossible, OutOfAttempts, Point, Request, Shape, generate }
+import polygons { Bounds, Impossible, Kind, OutOfAttempts, Point, Request, Shape, generate }
 import ./judge { expect_met }
 import ./plain
 
@@ -39,14 +39,21 @@ fn holed_star() -> Request {
   }
 }
 
-test "spots don't change a seed's polygon" {
+test "spots don't change a seed's polygon, unless it's a star with no room at its center" {
   seed = each(0..100)
   (clearance, spots) = each((0, 50), (16, 10))
-  request = Request { ..holed_star(), clearance, spots }
+  outline = Shape { kind: each(Kind.all), vertices: 12 }
+  request = Request { ..holed_star(), outline, clearance, spots }
   polygon = generate(request, seed)
   expect judge.fault(request, polygon) == none
 
   bare = generate(Request { ..request, spots: 0 }, seed)
+  rings: List<List<Point>> = [bare.outline.points, bare.holes[0].points]
+  if bare.outline.center is some(center) and not plain.can_stand(center, rings, clearance) {
+    expect polygon.outline.points != bare.outline.points
+    return
+  }
+
   expect polygon.outline.points == bare.outline.points
   expect polygon.holes[0].points == bare.holes[0].points
 }

@@ -1,0 +1,94 @@
+// A star's first spot is its center. The judge checks that, with the count and room of the spots.
+import polygons { Bounds, Impossible, OutOfAttempts, Point, Request, Shape, generate }
+import ./judge { expect_met }
+import ./plain
+
+fn star(vertices: Int, spots: Int, bounds: Bounds = Bounds.sized(640, 480)) -> Request {
+  Request { outline: Shape { kind: :star, vertices }, bounds, spots }
+}
+
+test "a room starts at its center, and the other spots are scattered" {
+  request = star(24, 10)
+  var others = List<Point>()
+  for seed in 0..100 {
+    polygon = generate(request, seed)
+    expect judge.fault(request, polygon) == none
+    expect polygon.spots.size == 10 and polygon.outline.center == polygon.spots[0]
+    expect polygon.outline.points == generate(star(24, 0), seed).outline.points
+    others.extend(polygon.spots[1..])
+  }
+
+  for (left, bottom) in [(0, 0), (320, 0), (0, 240), (320, 240)] {
+    expect others.count(at => left < at.x < left + 320 and bottom < at.y < bottom + 240) >= 100
+  }
+}
+
+test "a player with a width starts at the center" {
+  expect_met(Request { ..star(24, 10), clearance: 16 }, each(0..100))
+}
+
+test "the center is the only spot if one is asked for, and isn't a spot if none is" {
+  seed = each(0..100)
+  polygon = generate(star(12, 1), seed)
+  expect polygon.spots == [polygon.outline.center else panic("it's a star")]
+  expect generate(star(12, 0), seed).spots.is_empty()
+}
+
+test "the smallest star has room for its center alone" {
+  seed = each(0..100)
+  polygon = generate(star(4, 1, Bounds.sized(2, 2)), seed)
+  expect polygon.outline.center == Point { x: 1, y: 1 }
+  expect polygon.spots == plain.points_of([(1, 1)])
+  expect generate(star(4, 2, Bounds.sized(2, 2)), seed) fails Impossible {
+    part: :spots,
+    reason: :box_too_small,
+  }
+}
+
+test "a star with features starts at its center" {
+  request = Request {
+    outline: Shape { kind: :star, vertices: 30, collinear: 6, nearly_collinear: 3 },
+    bounds: Bounds { min_x: -1000, min_y: -1000, max_x: 1000, max_y: 1000 },
+    spots: 5,
+  }
+
+  expect_met(request, each(0..100))
+}
+
+test "so does one across the whole grid" {
+  set_time_limit(120s)
+  low = -2_147_483_648
+  high = 2_147_483_647
+  whole_grid = Bounds { min_x: low, min_y: low, max_x: high, max_y: high }
+  expect_met(star(1000, 3, whole_grid), each(0..10))
+}
+
+// In turn, the center can be in a hole, on its edge, too near it, and too near the outline.
+test "an attempt fails just when there's no room at the center, and a later one succeeds" {
+  holes: List<Shape> = [Shape { kind: :right_angled, vertices: 4 }]
+  request = each(
+    Request { ..star(24, 1), holes },
+    Request { ..star(8, 1, Bounds.sized(6, 6)), holes },
+    Request { ..star(24, 1), holes, clearance: 50 },
+    Request { ..star(4, 1), clearance: 80 },
+  )
+
+  var blocked = 0
+  for seed in 0..100 {
+    expect_met(request, seed)
+
+    once = Request { ..request, attempts: 1 }
+    bare = generate(Request { ..once, spots: 0 }, seed) catch OutOfAttempts(_) { continue }
+    rings = [bare.outline.points] + bare.holes.map(hole => hole.points)
+    center = bare.outline.center else panic("it's a star")
+    if plain.can_stand(center, rings, request.clearance) {
+      polygon = generate(once, seed)
+      expect polygon.outline == bare.outline and polygon.holes == bare.holes
+    } else {
+      expect generate(once, seed) fails OutOfAttempts { part: :spots, attempts: 1 }
+      blocked += 1
+    }
+  }
+
+  expect blocked > 0
+}
