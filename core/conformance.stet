@@ -15,6 +15,10 @@ pub fn is_met(wanted: Request, made: Polygon) -> Bool {
     if not is_as_asked(wanted.holes[index], hole, wanted.bounds) { return false }
   }
 
+  if wanted.outline.kind == :star and made.spots.first() is some(first) {
+    if made.outline.center != first { return false }
+  }
+
   is_as_asked(wanted.outline, made.outline, wanted.bounds) and has_room(wanted, made)
 }
 
@@ -111,6 +115,14 @@ pub spec fn meets(wanted: Request, made: Polygon) -> Bool {
     and every index, hole in made.holes { fits(wanted.holes[index], hole, wanted.bounds) }
     and made.spots.size == wanted.spots
     and leaves_room(wanted, made)
+    and starts_at_center(wanted, made)
+}
+
+// That all of the outline can be seen from its center is part of being a star.
+spec fn starts_at_center(wanted: Request, made: Polygon) -> Bool {
+  wanted.outline.kind != :star
+    or made.spots.is_empty()
+    or (made.outline.center is some(center) and made.spots[0] == center)
 }
 
 spec fn leaves_room(wanted: Request, made: Polygon) -> Bool {

@@ -2,9 +2,9 @@ import ./polygon { Drawing }
 import ../tests/plain
 
 // It has one straight corner and one inward corner, and all of it can be seen from (2, 1).
-fn crown(center: Point?) -> Polygon {
+fn crown(center: Point?, spots: [Point] = []) -> Polygon {
   points = plain.points_of([(0, 0), (2, 0), (4, 0), (4, 4), (2, 2), (0, 4)])
-  polygon.assemble(Drawing { points, center }, []) else panic("it's valid")
+  polygon.assemble(Drawing { points, center }, [], spots) else panic("it's valid")
 }
 
 fn asking(outline: Shape) -> Request { Request { outline, bounds: Bounds.sized(4, 4) } }
@@ -34,6 +34,18 @@ test "a star's center has to see every edge" {
   expect is_met(wanted, crown(Point { x: 2, y: 1 }))
   expect not is_met(wanted, crown(Point { x: 1, y: 1 }))
   expect not is_met(wanted, crown(none))
+}
+
+test "a star's first spot has to be its center, and another kind's needn't be" {
+  star = Shape { kind: :star, vertices: 6, collinear: 1 }
+  wanted = Request { ..asking(star), spots: 2 }
+  center = Point { x: 2, y: 1 }
+  other = Point { x: 1, y: 1 }
+  expect is_met(wanted, crown(center, [center, other]))
+  expect not is_met(wanted, crown(center, [other, center]))
+
+  general = Request { ..wanted, outline: Shape { ..star, kind: :general } }
+  expect is_met(general, crown(center, [other, center]))
 }
 
 test "a hole is held to its own shape" {
