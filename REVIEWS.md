@@ -1,5 +1,56 @@
 # Reviews
 
+## 2027-01-09, second review, at 3d423a8
+One new bug, in the time that holes take. No panic was seen. The code hasn't changed since the review below, so its bug is still open.
+
+"W by H" is the box from (0, 0) to (W, H), and a rectangle is a right-angled outline of 4. The seed is 0 and the budget is the default, unless others are given.
+
+### What was tried
+All of it went through an optimized caller outside the project, with up to five requests running on four cores. It looked where the review below didn't, and relied on the package's own proved checks to judge the polygons.
+- Long boxes against the same ones on end and against squares, with thousands of holes or spots, many features, or a million vertices with and without a clearance.
+- Rare seeds: 14.7 million single attempts at 1,500 requests in boxes up to 60 by 60, some at the grid's corners, with negative and extreme seeds too. None panicked.
+- 1,200 level-sized requests in eight boxes, on 10 seeds each. Whatever always worked in 640 by 480 also did in each larger box.
+- 8,000 pairs of a request and a seed, on budgets of 1, 100 and the largest. A larger budget never changed a polygon, and neighboring seeds never gave the same one.
+- Spots in the thinnest triangles of 1,000 seeds (a million took up to 9 s), in corridors just as wide as the clearance, and at the center of a star that's as crowded as README.md's table allows.
+
+### Bug: many small holes in a wide box take minutes, where the same box on end takes seconds
+**Input.** A plain rectangle with 10,000 small holes, and seed 0:
+
+```stet
+request = Request {
+  outline: Shape { kind: :right_angled, vertices: 4 },
+  holes: List.filled(10_000, Shape { kind: :convex, vertices: 4 }),
+  bounds: Bounds.sized(10_000_000, 1_000),
+}
+```
+
+**Right answer.** A polygon, in a few seconds at most. README.md says that 10,000 small holes "take about a second in a small outline", and that holes add time in proportion to their number times all the vertices. It doesn't say that the box matters. The same request takes 1.1 s in a square of the same area, and 2.6 s in 1,000 by 10,000,000.
+
+**What it did.** It returned a polygon after 175 s, and after 190 s in another run. In the widest boxes, going from 2,500 holes to 5,000 takes 6 to 8 times as long, where README.md's rule gives 4.
+
+| Box | Holes | Time | With width and height swapped |
+|-|-:|-:|-:|
+| 10,000,000 by 1,000 | 2,500 | 6 s | 0.4 s |
+| | 5,000 | 40 s | 0.9 s |
+| | 10,000 | 175 s | 2.6 s |
+| 1,000,000 by 1,000 | 10,000 | 17 s | 1.3 s |
+| | 20,000 | 65 s | 4 s |
+| 1,000,000 by 100 | 5,000 | 37 s | 0.9 s |
+| | 10,000 | stopped after 10 minutes | 9 s |
+| 2,000,000,000 by 10,000 | 2,500 | 20 s | 0.5 s |
+| | 5,000 | 132 s, and 138 s for seed 1 | 2.4 s |
+| | 10,000 | stopped at 200 s | 9 s |
+
+It isn't down to the kinds. With 10,000 holes in 2,000,000,000 by 10,000, all 64 mixes that were tried of outline, hole and clearance were still running at 20 s. In square boxes, none took more than about 6 s.
+
+Memory grows too, whichever way up the box is. In 10,000 by 2,000,000,000, 20,000 holes of 4 take 1 GB, and in a square they take 26 MB. That may be related to the bug below.
+
+### For the owner to decide
+README.md or NOTES.md allows these, but each could hurt a user.
+1. **Holes are stretched as much as the box is, so in a long level they're slivers.** With 20 convex holes of 4, a typical one is 66 by 51 in a rectangle in 640 by 480. In 64,000 by 480, it's 6,971 by 51. With 2,500 in 1,000,000 by 100, it's 9,555 by 1.
+2. **A long box is given up on with far fewer holes than fit.** A rectangle in 20,000 by 20 with 1,000 convex holes of 4 runs out of attempts after 18 s, though one row of unit squares would do. A square of the same area takes 2,000 such holes in 0.1 s.
+3. **Spots in a very large corridor, just as wide as the clearance, are given up on while there's room.** A rectangle in 2,000,000,000 by 1,000,000, at clearance 1,000,000, has room for 2,000, and runs out with 700 for 10 seeds in 10. The same request at a thousandth of the size gets 1,400 for all 10.
+
 ## 2027-01-09, at e7719d5
 One bug, in the use of memory. No wrong polygon, spot or refusal was seen, and no panic.
 
