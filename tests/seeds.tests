@@ -127,3 +127,39 @@ test level_fingerprint {
   :star, 16, 0          => 532782913
   :star, 0, 0           => 416778296
 }
+
+// Covers the first 10 seeds of an outline with no holes, in a level's box and in long ones.
+fn unholed_fingerprint(kind: Kind) -> Int {
+  awkward = with_every_feature(kind, 60)
+  var outcomes = List<Text>()
+  for bounds in [Bounds.sized(640, 480), Bounds.sized(64_000, 480), Bounds.sized(480, 64_000)] {
+    for (outline, clearance) in [(awkward, 0), (Shape { ..awkward, needles: 0 }, 8)] {
+      request = Request { outline, bounds, clearance, spots: 20 }
+      for seed in 0..10 { outcomes.push(outcome(request, seed)) }
+    }
+  }
+
+  hash_of(outcomes.join("\n"))
+}
+
+// A change to how holes are placed has to leave these alone.
+test unholed_fingerprint {
+  :convex       => 330661421
+  :star         => 615911132
+  :right_angled => 105139785
+  :general      => 924689466
+}
+
+// Covers the first 100 seeds, all of which have to succeed.
+fn needles_fingerprint(vertices: Int, needles: Int) -> Int {
+  outline = Shape { kind: :general, vertices, needles }
+  request = Request { outline, bounds: Bounds.sized(640, 480) }
+  outcomes = List.filled_by(100, seed => outcome(request, seed))
+  if not outcomes.all(text => text.starts_with("made")) { panic("a seed ran out of attempts") }
+  hash_of(outcomes.join("\n"))
+}
+
+test needles_fingerprint {
+  24, 10  => 239697411
+  100, 40 => 360906430
+}
