@@ -1,8 +1,7 @@
 # Notes
 
 ## Open questions
-- **What if nobody can stand at a star's center?** A hole may cover it, or a wall may be nearer than half the clearance. A spot there would break rule 10, and a first spot elsewhere would break rule 11. So that attempt fails, as it does for any spots that can't be placed, and the next one draws a new polygon. Holes aren't steered away from the center, so this fails about half the attempts at a star with holes, and more in a cramped one. The default budget usually covers that, but a small budget or a request that barely fitted can run out. For instance, a star of 12 with two holes in 640 by 480 at clearance 80 runs out for 15% of seeds. Keeping holes off the center might help, but asking for spots would then move holes without failing the attempt.
-- **Should holes keep out of the view from the first spot?** They're taken not to. The center sees all of the outline only if no hole is in the way.
+None.
 
 ## Rules that must always hold
 1. No outline crosses or touches itself.
