@@ -152,3 +152,10 @@ test "so is one with every feature" (
   polygon = generate(request, seed) catch _ { return }
   expect judge.fault(request, polygon) == none
 }
+
+type Level = Int where 5 <= it <= 100
+
+test "two in five of the vertices can be needles" (vertices: Level, seed: Int) {
+  outline = Shape { kind: :general, vertices, needles: vertices * 2 / 5 }
+  expect_met(alone(outline, 640, 480), seed)
+}
