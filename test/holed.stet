@@ -1,0 +1,29 @@
+// Asks for very large holes, and for very many, and limits the time and memory that they take. The
+// package checks each polygon that it returns.
+import polygons { Bounds, Request, Shape }
+import tasks
+
+const side = 2_000_000_000
+
+fn main() {
+  star = Shape { kind: :star, vertices: 100_000 }
+  for (width, height) in [(side, 10_000), (10_000, side), (10_000, 10_000), (side, side)] {
+    cut(1, star, Bounds.sized(width, height), 5s, megabytes: 200)
+  }
+
+  cut(1, Shape { ..star, kind: :right_angled }, Bounds.sized(side, 10_000), 5s, megabytes: 200)
+  cut(1, Shape { ..star, vertices: 1_000_000 }, Bounds.sized(side, side), 15s, megabytes: 1_000)
+}
+
+// Cuts `count` holes in a rectangle.
+fn cut(count: Size, hole: Shape, bounds: Bounds, time: Duration, megabytes: Int) {
+  outline = Shape { kind: :right_angled, vertices: 4 }
+  request = Request { outline, holes: List.filled(count, hole), bounds }
+  limits = tasks.Limits { cpu: :total(time), memory: megabytes * 1_000_000 }
+  start = Clock.monotonic()
+  holes = tasks.isolated(limits, f: () => polygons.generate(request, 0).holes.size)
+  took = Clock.monotonic() - start
+  Console.print(
+    "{holes} {hole.kind.name} of {hole.vertices} in {bounds.width()} by {bounds.height()}, in {took}"
+  )
+}
