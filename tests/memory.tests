@@ -22,3 +22,31 @@ test "a large hole takes little memory" {
 
   expect_lean(Request { outline: rectangle, holes: [Shape { kind, vertices: 50_000 }], bounds }, 0)
 }
+
+type Doublings = Int where 0 <= it <= 6
+type Tenfolds = Int where 0 <= it <= 7
+
+// 16,000 vertices are shared among 1 to 64 holes, in a box from 200 across to a square.
+test "so does any request with holes, in any box" (
+  kinds: (Kind, Kind),
+  doublings: Doublings,
+  tenfolds: Tenfolds,
+  is_upright: Bool,
+  has_players: Bool,
+  seed: Int,
+) {
+  set_time_limit(120s)
+
+  // A thin box has no room for many convex corners, or for many of a star's with a clearance.
+  needs_breadth = kinds.1 == :convex or (kinds.1 == :star and has_players)
+  across = 200 * 10.pow(if needs_breadth { max(4, tenfolds) } else { tenfolds })
+  request = Request {
+    outline: Shape { kind: kinds.0, vertices: 12 },
+    holes: List.filled(1 << doublings, Shape { kind: kinds.1, vertices: 16_000 >> doublings }),
+    bounds: if is_upright { Bounds.sized(across, side) } else { Bounds.sized(side, across) },
+    clearance: if has_players { 2 } else { 0 },
+    spots: if has_players { 20 } else { 0 },
+  }
+
+  expect_lean(request, seed)
+}
