@@ -3,7 +3,14 @@
 import ../core/geometry { Bounds, Point, Segment }
 import ../core/rings
 
-pub type BoxIndex<T: Plain + Equal> { grid: Grid, cells: List<List<Entry<T>>> }
+pub type BoxIndex<T: Plain + Equal> {
+  grid: Grid,
+  cells: List<List<Entry<T>>>,
+
+  // How many items it was made for, and how many entries its cells have in all.
+  expected: Size,
+  entry_count: Size = 0,
+}
 
 type Entry<T: Plain + Equal> { box: Bounds, item: T }
 
@@ -33,7 +40,8 @@ pub fn BoxIndex.new(area: Bounds, expected: Size, boxes: [Bounds]) -> BoxIndex<T
     grid.cell_size *= 2
   }
 
-  BoxIndex { cells: List.filled_by(grid.span(area).cell_count(), _ => List<Entry<T>>()), grid }
+  cells = List.filled_by(grid.span(area).cell_count(), _ => List<Entry<T>>())
+  BoxIndex { grid, cells, expected }
 }
 
 // Returns an index of a ring's edges, which suits about `expected` edges in all.
@@ -47,8 +55,29 @@ pub fn of_segments(edges: [Segment], area: Bounds, expected: Size) -> BoxIndex<S
   index
 }
 
+// Adds edges of any length, up to the number that was expected. If they'd take too many cells, the
+// index is made again. That at least doubles the cells' size, so it's rare.
+pub fn add_segments(edit index: BoxIndex<Segment>, take edges: List<Segment>) {
+  new_entries = edges.sum(edge => index.grid.span(edge.bounds()).cell_count())
+  if index.entry_count + new_entries <= cells_per_item * index.expected {
+    for edge in edges { index.add(edge.bounds(), edge) }
+    return
+  }
+
+  _ = index.find(index.grid.area, edge => {
+    edges.push(edge)
+    false
+  })
+
+  // The old cells are freed first, so that there's never memory in use for both.
+  index.cells.clear()
+  index = of_segments(edges, index.grid.area, index.expected)
+}
+
+// This leaves the cells' size alone, so it's for boxes like those that the index was made with.
 pub fn BoxIndex.add(edit self, box: Bounds, item: T) {
   span = @grid.span(box)
+  @entry_count += span.cell_count()
   for row in span.first_row..=span.last_row {
     for column in span.first_column..=span.last_column {
       @cells[@grid.cell(column, row)].push(Entry { box, item })
@@ -59,6 +88,7 @@ pub fn BoxIndex.add(edit self, box: Bounds, item: T) {
 // Removes an item that was added with this box.
 pub fn BoxIndex.remove(edit self, box: Bounds, item: T) {
   span = @grid.span(box)
+  @entry_count -= span.cell_count()
   for row in span.first_row..=span.last_row {
     for column in span.first_column..=span.last_column {
       edit cell = @cells[@grid.cell(column, row)]

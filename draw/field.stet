@@ -25,10 +25,7 @@ fn union(one: Bounds, other: Bounds) -> Bounds {
 }
 
 pub fn Field.add(edit self, ring: [Point]) {
-  for index in 0..ring.size {
-    edge = rings.edge(ring, index)
-    @edges.add(edge.bounds(), edge)
-  }
+  box_index.add_segments(edit @edges, List.filled_by(ring.size, start => rings.edge(ring, start)))
 }
 
 // Says whether a point is inside the outline, outside every hole, and clear of their edges.
