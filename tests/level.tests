@@ -28,3 +28,26 @@ test "levels of every kind are varied, dented and large" {
     expect spots.count(spot => left < spot.x < left + 320 and bottom < spot.y < bottom + 240) >= 100
   }
 }
+
+test "crowded levels and long ones are found for every seed" {
+  set_time_limit(120s)
+  (kind, holes, width) = each(
+    (Kind.convex, 40, 640),
+    (Kind.star, 40, 640),
+    (Kind.right_angled, 40, 640),
+    (Kind.convex, 20, 6_400),
+    (Kind.star, 20, 6_400),
+    (Kind.right_angled, 20, 6_400),
+    (Kind.general, 20, 6_400),
+  )
+
+  request = Request {
+    outline: Shape { kind, vertices: 24 },
+    holes: List.filled(holes, Shape { kind: :convex, vertices: 4 }),
+    bounds: Bounds.sized(width, 480),
+    clearance: 16,
+    spots: 10,
+  }
+
+  for seed in 0..100 { judge.expect_met(request, seed) }
+}
