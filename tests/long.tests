@@ -3,6 +3,7 @@ import polygons { Bounds, Kind, Request, Shape, generate }
 import ./judge { expect_met }
 
 const rectangle = Shape { kind: :right_angled, vertices: 4 }
+const small = Shape { kind: :convex, vertices: 4 }
 
 fn strip(length: Int, across: Int, is_upright: Bool) -> Bounds {
   if is_upright { Bounds.sized(across, length) } else { Bounds.sized(length, across) }
@@ -20,4 +21,12 @@ test "so is one that has to be thousands of times as long as it's high" {
   bounds = strip(2_000_000_000, 6, each(false, true))
   polygon = generate(Request { outline: rectangle, holes: [hole], bounds, attempts: 1 }, 0)
   expect polygon.holes[0].points.size == 50_004
+}
+
+// A larger budget would give the same polygon, and only make a failure slow.
+test "a crowded strip has room for 1,000 small holes" {
+  set_time_limit(120s)
+  bounds = strip(20_000, 20, each(false, true))
+  request = Request { outline: rectangle, holes: List.filled(1_000, small), bounds, attempts: 2 }
+  expect generate(request, each(0..10)).holes.size == 1_000
 }
