@@ -30,3 +30,21 @@ test "a crowded strip has room for 1,000 small holes" {
   request = Request { outline: rectangle, holes: List.filled(1_000, small), bounds, attempts: 2 }
   expect generate(request, each(0..10)).holes.size == 1_000
 }
+
+type Across = Int where 12 <= it <= 400
+type Pairs = Int where 2 <= it <= 4
+
+// The box's area is the same each time, at 400 for each hole. At 400 across, it's a square.
+test "a box of any length has room for the holes that a square does" (
+  kind: Kind,
+  pairs: Pairs,
+  across: Across,
+  is_upright: Bool,
+  seed: Int,
+) {
+  set_time_limit(120s)
+  holes = List.filled(400, Shape { kind, vertices: 2 * pairs })
+  bounds = strip(160_000 / across, across, is_upright)
+  expect generate(Request { outline: rectangle, holes, bounds, attempts: 2 }, seed).holes.size
+    == 400
+}
