@@ -1,5 +1,5 @@
 // Holes in a box that's much longer one way than the other.
-import polygons { Bounds, Kind, Request, Shape, generate }
+import polygons { Bounds, Kind, Point, Request, Shape, generate }
 import ./judge { expect_met }
 
 const rectangle = Shape { kind: :right_angled, vertices: 4 }
@@ -47,4 +47,52 @@ test "a box of any length has room for the holes that a square does" (
   bounds = strip(160_000 / across, across, is_upright)
   expect generate(Request { outline: rectangle, holes, bounds, attempts: 2 }, seed).holes.size
     == 400
+}
+
+// Returns the smallest upright box around each hole of the first few seeds.
+fn hole_boxes(request: Request, seeds: Int, first_seed: Int = 0) -> List<Bounds> {
+  made = List.filled_by(seeds, index => generate(request, first_seed +% index))
+  made.flat_map(polygon => polygon.holes.map(hole => box_around(hole.points)))
+}
+
+fn box_around(points: [Point]) -> Bounds {
+  xs = points.map(point => point.x).sorted()
+  ys = points.map(point => point.y).sorted()
+  Bounds { min_x: xs[0], min_y: ys[0], max_x: xs[xs.size - 1], max_y: ys[ys.size - 1] }
+}
+
+// The share of the boxes that are no more than 4 times as long one way as the other.
+fn percent_squat(boxes: [Bounds]) -> Int {
+  squat = boxes.count(box => box.width() <= 4 * box.height() and box.height() <= 4 * box.width())
+  100 * squat / boxes.size
+}
+
+const scrolling = [Bounds.sized(6_400, 480), Bounds.sized(64_000, 480), Bounds.sized(480, 64_000)]
+
+fn level(hole: Shape, bounds: Bounds) -> Request {
+  Request { outline: rectangle, holes: List.filled(20, hole), bounds, clearance: 16 }
+}
+
+test "a scrolling level's holes are squat, large, varied and scattered" {
+  bounds = scrolling[each(0..3)]
+  boxes = hole_boxes(level(small, bounds), 100)
+  expect boxes.size == 2_000 and percent_squat(boxes) >= 80
+  for sizes in [boxes.map(box => box.width()).sorted(), boxes.map(box => box.height()).sorted()] {
+    expect sizes[999] >= 40
+    expect sizes[1_800] >= sizes[200] * 3 / 2
+  }
+
+  quarters = boxes.map(box => if bounds.width() > bounds.height() {
+    2 * (box.min_x + box.max_x) / bounds.width()
+  } else {
+    2 * (box.min_y + box.max_y) / bounds.height()
+  })
+
+  for quarter in 0..4 { expect quarters.count(other => other == quarter) >= 200 }
+}
+
+test "its holes of every kind are squat" {
+  set_time_limit(120s)
+  request = level(Shape { kind: each(Kind.all), vertices: 8 }, scrolling[each(0..3)])
+  expect percent_squat(hole_boxes(request, 100)) >= 80
 }
