@@ -96,3 +96,41 @@ test "its holes of every kind are squat" {
   request = level(Shape { kind: each(Kind.all), vertices: 8 }, scrolling[each(0..3)])
   expect percent_squat(hole_boxes(request, 100)) >= 80
 }
+
+type Tenfolds = Int where 0 <= it <= 6
+type Count = Int where 1 <= it <= 40
+
+// Features make many draws fail by chance, which is no reason for a hole to be long.
+test "holes with room to be squat typically are, in any outline and box" (
+  kinds: (Kind, Kind),
+  has_features: Bool,
+  count: Count,
+  tenfolds: Tenfolds,
+  is_upright: Bool,
+  has_clearance: Bool,
+  seed: Int,
+) {
+  set_time_limit(120s)
+  kind = kinds.1
+  hole = if not has_features {
+    Shape { kind, vertices: 8 }
+  } else if kind == :general and not has_clearance {
+    Shape { kind, vertices: 24, needles: 10 }
+  } else {
+    Shape {
+      kind,
+      vertices: 12,
+      collinear: 2,
+      nearly_collinear: if kind == :right_angled { 0 } else { 2 },
+    }
+  }
+
+  request = Request {
+    outline: Shape { kind: kinds.0, vertices: 24 },
+    holes: List.filled(count, hole),
+    bounds: strip(2_000 * 10.pow(tenfolds), 2_000, is_upright),
+    clearance: if has_clearance { 8 } else { 0 },
+  }
+
+  expect percent_squat(hole_boxes(request, 100.ceil_div(count), seed)) >= 80
+}
