@@ -20,6 +20,18 @@ const points_per_clearing = 8
 // The hole at this index of the request couldn't be placed.
 pub data NoRoom { hole: Size }
 
+// How large and how long a hole's clearing may be. It grows after each draw that fails.
+type Allowance {
+  // The hole's share of the solid area.
+  share: F64,
+
+  // A long shape counts as a row of squares, and this is the solid area of one.
+  square: F64,
+
+  // A clearing is at most this many times as long one way as the other.
+  stretch: F64,
+}
+
 // Returns clockwise drawings, in the order of the request.
 pub fn place(wanted: [Shape], outer: [Point], clearance: Int, edit rng: Rng) -> List<Drawing> {
   if wanted.is_empty() { return [] }
@@ -30,14 +42,12 @@ pub fn place(wanted: [Shape], outer: [Point], clearance: Int, edit rng: Rng) -> 
     distance.whole(clearance),
   )
 
-  // Together, the clearings should take about a third of the shape.
-  solid_share = F64(rings.twice_signed_area(outer)) / 2.0 / F64(field.area.point_count())
-  side_share = (solid_share / 3.0 / F64(wanted.size)).sqrt()
+  allowance = Allowance.new(outer, field.area, wanted.size)
 
   // The holes that need the most room go first.
   var placed = List<(Size, Drawing)>()
   for hole in List.filled_by(wanted.size, i => i).sorted_by(i => -wanted[i].vertices) {
-    var drawing = find_hole(field, wanted[hole], clearance, side_share, edit rng)
+    var drawing = find_hole(field, wanted[hole], clearance, allowance, edit rng)
       else fail NoRoom { hole }
     drawing.points.reverse()
     field.add(drawing.points)
@@ -47,36 +57,64 @@ pub fn place(wanted: [Shape], outer: [Point], clearance: Int, edit rng: Rng) -> 
   placed.sorted_by(pair => pair.0).map(pair => pair.1)
 }
 
-// `side_share` is about how wide and high the hole should be, as a share of the area. It grows
-// with each try, in case that's too small for the shape.
 fn find_hole(
   field: Field,
   shape: Shape,
   clearance: Int,
-  side_share: F64,
+  first: Allowance,
   edit rng: Rng,
 ) -> Drawing? {
-  var share = side_share
+  var allowance = first
   for _ in 0..clearings_per_hole {
-    width =
-      (share * (0.5 + rng.float()) * F64(field.area.width())).to_int_clamped(1, field.area.width())
-    height = (share * (0.5 + rng.float()) * F64(field.area.height())).to_int_clamped(
-      1,
-      field.area.height(),
-    )
-    share *= 1.25
+    (width, height) = allowance.random_size(field.area, edit rng)
 
     var clearings = List<Bounds>()
     for _ in 0..points_per_clearing {
       point = scatter.random_point(field.area, edit rng)
-      if field.is_solid(point) { clearings.push(clearing(field, point, width, height)) }
+      if not field.is_solid(point) { continue }
+      clearings.push(allowance.trim(clearing(field, point, width, height)))
     }
 
     best = clearings.max_by(box => box.point_count()) else continue
     if shapes.draw(shape, best, clearance, edit rng) is some(drawing) { return drawing }
+    allowance.grow(was_roomy: breadth(best) / max(1, clearance) >= 2 * shape.vertices)
   }
 
   none
+}
+
+fn breadth(box: Bounds) -> Int { min(box.width(), box.height()) }
+
+// Together, the clearings should take about a third of the shape.
+fn Allowance.new(outer: [Point], area: Bounds, holes: Size) -> Allowance {
+  solid = F64(rings.twice_signed_area(outer)) / 2.0
+  squares = F64(max(area.width(), area.height())) / F64(breadth(area))
+  Allowance { share: solid / 3.0 / F64(holes), square: solid / squares, stretch: 2.0 }
+}
+
+// Returns a width and a height that are about equal, unless the area is too thin for that.
+fn Allowance.random_size(self, area: Bounds, edit rng: Rng) -> (Int, Int) {
+  // At first, that's no more than a third of a square, which is what a lone hole gets in one.
+  size = min(@share, @square * @stretch / 6.0)
+  width = max(size.sqrt(), size / F64(area.height())) * (0.5 + rng.float())
+  height = max(size.sqrt(), size / F64(area.width())) * (0.5 + rng.float())
+  (width.to_int_clamped(1, area.width()), height.to_int_clamped(1, area.height()))
+}
+
+// Cuts both ends off a clearing that's too long, as one in a corridor can be.
+fn Allowance.trim(self, box: Bounds) -> Bounds {
+  width = (@stretch * F64(box.height())).to_int_clamped(0, box.width())
+  height = (@stretch * F64(box.width())).to_int_clamped(0, box.height())
+  min_x = box.min_x + (box.width() - width) / 2
+  min_y = box.min_y + (box.height() - height) / 2
+  Bounds { min_x, min_y, max_x: min_x + width, max_y: min_y + height }
+}
+
+// The share grows slowly, to leave room for the other holes. The stretch grows fast, since a draw
+// that only just fails is slow. But one that fails in a roomy clearing was probably just unlucky.
+fn Allowance.grow(edit self, was_roomy: Bool) {
+  @share *= 1.5
+  @stretch *= if was_roomy { 1.25 } else { 4.0 }
 }
 
 // Returns a clear box around a solid point, of at most this size.

@@ -100,10 +100,10 @@ fn fingerprint(kind: Kind) -> Int { hash_of(outcome(with_every_hole(kind, 300), 
 // These were recorded in another run, so they catch what differs between runs or machines. A change
 // that's meant to draw other polygons should record them again.
 test fingerprint {
-  :convex       => 507502678
-  :star         => 93185913
-  :right_angled => 154256718
-  :general      => 738042491
+  :convex       => 351853822
+  :star         => 174688422
+  :right_angled => 580936752
+  :general      => 328997325
 }
 
 // Covers the first 100 seeds of a level with a star-shaped hole.
@@ -119,13 +119,13 @@ fn level_fingerprint(kind: Kind, clearance: Int, spots: Int) -> Int {
   hash_of(List.filled_by(100, seed => outcome(request, seed)).join("\n"))
 }
 
-// These were recorded in the same way, before a star's first spot became its center.
+// These were recorded in the same way.
 test level_fingerprint {
-  :convex, 16, 10       => 135035076
-  :right_angled, 16, 10 => 612835855
-  :general, 16, 10      => 410433148
-  :star, 16, 0          => 532782913
-  :star, 0, 0           => 416778296
+  :convex, 16, 10       => 482229946
+  :right_angled, 16, 10 => 533992537
+  :general, 16, 10      => 334676478
+  :star, 16, 0          => 55165536
+  :star, 0, 0           => 56513975
 }
 
 // Covers the first 10 seeds of an outline with no holes, in a level's box and in long ones.
