@@ -13,6 +13,16 @@ fn main() {
 
   cut(1, Shape { ..star, kind: :right_angled }, Bounds.sized(side, 10_000), 5s, megabytes: 200)
   cut(1, Shape { ..star, vertices: 1_000_000 }, Bounds.sized(side, side), 15s, megabytes: 1_000)
+
+  small = Shape { kind: :convex, vertices: 4 }
+  for (length, across) in [(10_000_000, 1_000), (1_000_000, 100), (side, 10_000)] {
+    cut(10_000, small, Bounds.sized(length, across), 10s, megabytes: 100)
+    cut(10_000, small, Bounds.sized(across, length), 10s, megabytes: 100)
+  }
+
+  cut(20_000, small, Bounds.sized(10_000, side), 40s, megabytes: 200)
+  cut(1_000, small, Bounds.sized(20_000, 20), 10s, megabytes: 100)
+  cut(1_000, small, Bounds.sized(20, 20_000), 10s, megabytes: 100)
 }
 
 // Cuts `count` holes in a rectangle.

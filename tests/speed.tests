@@ -74,3 +74,21 @@ test "any shape is quick in a thin box, either way round" (
   bounds = if is_upright { Bounds.sized(across, side) } else { Bounds.sized(side, across) }
   expect_quick(Shape { kind, vertices: 32_000 }, bounds, seed)
 }
+
+// Each limit that's given to this is about three times what the request uses in a square.
+fn expect_holes_within(time: Duration, request: Request, seed: Int) {
+  limits = tasks.Limits { cpu: :total(time) }
+  expect tasks.isolated(limits, f: () => generate(request, seed).holes.size) == request.holes.size
+}
+
+const small_hole = Shape { kind: :convex, vertices: 4 }
+
+test "many holes in a wide box are quick" {
+  request = Request {
+    outline: Shape { kind: :right_angled, vertices: 4 },
+    holes: List.filled(2_000, small_hole),
+    bounds: Bounds.sized(10_000_000, 1_000),
+  }
+
+  expect_holes_within(2s, request, 0)
+}
