@@ -16,6 +16,7 @@ None.
 10. I get exactly the spots that I asked for, each in the solid part, half my clearance or more from every wall and my clearance or more from the others.
 11. In a star, my first spot is its center.
 12. The memory that my request takes grows in proportion to its vertices and spots, whatever its holes and its box.
+13. Making my box long, either way up, doesn't turn seconds of placing holes into minutes.
 
 Rules 1 to 8 hold with a clearance and spots too.
 

@@ -92,3 +92,36 @@ test "many holes in a wide box are quick" {
 
   expect_holes_within(2s, request, 0)
 }
+
+type Tenfolds = Int where 0 <= it <= 6
+
+test "holes are quick in any outline and box, either way round" (
+  kinds: (Kind, Kind),
+  tenfolds: Tenfolds,
+  is_upright: Bool,
+  has_clearance: Bool,
+  seed: Int,
+) {
+  set_time_limit(120s)
+  across = side / 10.pow(tenfolds)
+  request = Request {
+    outline: Shape { kind: kinds.0, vertices: 24 },
+    holes: List.filled(1_000, Shape { kind: kinds.1, vertices: 4 }),
+    bounds: if is_upright { Bounds.sized(across, side) } else { Bounds.sized(side, across) },
+    clearance: if has_clearance { 8 } else { 0 },
+  }
+
+  expect_holes_within(600ms, request, seed)
+}
+
+// A star's long edges make each hole slower, in a square too.
+test "so are holes in a large outline" {
+  kind = each(Kind.all)
+  request = Request {
+    outline: Shape { kind, vertices: 4_000 },
+    holes: List.filled(500, small_hole),
+    bounds: each(square, Bounds.sized(side, 100_000), Bounds.sized(100_000, side)),
+  }
+
+  expect_holes_within(if kind == :star { 1s } else { 500ms }, request, 0)
+}
