@@ -42,10 +42,24 @@ pub fn Field.may_be_solid(self, box: Bounds) -> Bool {
   covering is none and (@encloses(corners[0]) or @is_touched(box))
 }
 
+// The ray goes the short way across the area. The long way, it could pass most of the edges.
 fn Field.encloses(self, point: Point) -> Bool {
-  ray = Segment { from: point, to: Point { x: @area.max_x, y: point.y } }
-  @edges.count(ray.bounds(), edge => rings.ray_crosses(point, edge)) % 2 == 1
+  crossings = if @area.width() <= @area.height() {
+    ray = Bounds { ..box_at(point), max_x: @area.max_x }
+    @edges.count(ray, edge => rings.ray_crosses(point, edge))
+  } else {
+    ray = Bounds { ..box_at(point), max_y: @area.max_y }
+    @edges.count(ray, edge => upward_ray_crosses(point, edge))
+  }
+
+  crossings % 2 == 1
 }
+
+fn upward_ray_crosses(point: Point, edge: Segment) -> Bool {
+  rings.ray_crosses(flipped(point), Segment { from: flipped(edge.from), to: flipped(edge.to) })
+}
+
+fn flipped(point: Point) -> Point { Point { x: point.y, y: point.x } }
 
 pub fn Field.is_clear(self, box: Bounds) -> Bool {
   if @is_touched(box) { return false }
