@@ -5,6 +5,9 @@ import tasks
 
 const side = 2_000_000_000
 
+// The times below are for an optimized build, and `stet test` builds scripts without optimizing.
+const slowdown = 3
+
 fn main() {
   star = Shape { kind: :star, vertices: 100_000 }
   for (width, height) in [(side, 10_000), (10_000, side), (10_000, 10_000), (side, side)] {
@@ -29,7 +32,7 @@ fn main() {
 fn cut(count: Size, hole: Shape, bounds: Bounds, time: Duration, megabytes: Int) {
   outline = Shape { kind: :right_angled, vertices: 4 }
   request = Request { outline, holes: List.filled(count, hole), bounds }
-  limits = tasks.Limits { cpu: :total(time), memory: megabytes * 1_000_000 }
+  limits = tasks.Limits { cpu: :total(time * slowdown), memory: megabytes * 1_000_000 }
   start = Clock.monotonic()
   holes = tasks.isolated(limits, f: () => polygons.generate(request, 0).holes.size)
   took = Clock.monotonic() - start
