@@ -125,3 +125,26 @@ test "so are holes in a large outline" {
 
   expect_holes_within(if kind == :star { 1s } else { 500ms }, request, 0)
 }
+
+// A draw that only just fails is far slower than one with room, so a hole mustn't go through many.
+test "a hole that has to be long is as quick as an outline" (
+  kind: Dented,
+  doublings: Doublings,
+  is_upright: Bool,
+  has_clearance: Bool,
+  seed: Int,
+) {
+  set_time_limit(120s)
+
+  // A thin box has no room for many of a star's corners with a clearance.
+  clearance = if has_clearance and kind != :star { 4 } else { 0 }
+  across = (20 << (doublings / 2)) * max(1, clearance)
+  request = Request {
+    outline: Shape { kind: :right_angled, vertices: 4 },
+    holes: [Shape { kind, vertices: 32_000 }],
+    bounds: if is_upright { Bounds.sized(across, side) } else { Bounds.sized(side, across) },
+    clearance,
+  }
+
+  expect_holes_within(24us * 32_000, request, seed)
+}
