@@ -42,11 +42,12 @@ pub fn place(wanted: [Shape], outer: [Point], clearance: Int, edit rng: Rng) -> 
     distance.whole(clearance),
   )
 
-  allowance = Allowance.new(outer, field.area, wanted.size)
+  solid = F64(rings.twice_signed_area(outer)) / 2.0
 
   // The holes that need the most room go first.
   var placed = List<(Size, Drawing)>()
   for hole in List.filled_by(wanted.size, i => i).sorted_by(i => -wanted[i].vertices) {
+    allowance = Allowance.new(solid, field.area, wanted.size, ample_area(wanted[hole], clearance))
     var drawing = find_hole(field, wanted[hole], clearance, allowance, edit rng)
       else fail NoRoom { hole }
     drawing.points.reverse()
@@ -85,16 +86,28 @@ fn find_hole(
 
 fn breadth(box: Bounds) -> Int { min(box.width(), box.height()) }
 
-// Together, the clearings should take about a third of the shape.
-fn Allowance.new(outer: [Point], area: Bounds, holes: Size) -> Allowance {
-  solid = F64(rings.twice_signed_area(outer)) / 2.0
-  squares = F64(max(area.width(), area.height())) / F64(breadth(area))
-  Allowance { share: solid / 3.0 / F64(holes), square: solid / squares, stretch: 2.0 }
+// Returns about the least area in which a shape is quick to draw. These were found by measuring.
+fn ample_area(shape: Shape, clearance: Int) -> F64 {
+  corners = F64(shape.vertices - shape.collinear)
+  cell = F64(max(1, clearance)).powi(2)
+  match shape.kind {
+    :convex => corners.powi(3) / 32.0
+    :star if clearance > 0 => corners.powi(2) / 16.0 * cell
+    :general if clearance > 0 => 2.0 * corners * corners.sqrt().sqrt() * cell
+    else => 8.0 * corners * cell
+  }
+}
+
+// Together, the clearings should take about a third of the shape. A hole that would be crowded in a
+// square may be long from the start, since a draw that only just fails is slow.
+fn Allowance.new(solid: F64, area: Bounds, holes: Size, ample: F64) -> Allowance {
+  square = solid * F64(breadth(area)) / F64(max(area.width(), area.height()))
+  Allowance { share: solid / 3.0 / F64(holes), square, stretch: max(2.0, 6.0 * ample / square) }
 }
 
 // Returns a width and a height that are about equal, unless the area is too thin for that.
 fn Allowance.random_size(self, area: Bounds, edit rng: Rng) -> (Int, Int) {
-  // At first, that's no more than a third of a square, which is what a lone hole gets in one.
+  // A stretch of 2 allows a third of a square, which is what a lone hole gets in a square box.
   size = min(@share, @square * @stretch / 6.0)
   width = max(size.sqrt(), size / F64(area.height())) * (0.5 + rng.float())
   height = max(size.sqrt(), size / F64(area.width())) * (0.5 + rng.float())
