@@ -29,7 +29,6 @@ Rules 1 to 8 hold with a clearance and spots too.
 - A ring may start at any of its vertices, including a collinear one.
 - One attempt draws a new outline and tries to place every hole in it, and then the spots. `OutOfAttempts` names the part where the last attempt got stuck.
 - A caller doesn't choose a hole's size or place. Holes shrink as there are more of them, and each is drawn in an upright box that's clear of all other edges, by the clearance if there is one.
-- A hole of any kind is typically about as wide as it's high, whatever the box. Holes vary, and are scattered over the whole shape. One that only fits by being long may be long, and so may one whose vertices would be crowded in a square, since that's slow to draw.
 - A longer box doesn't make a hole larger than a lone hole would be in a square that's as broad, unless it needs the room.
 - A box whose minimum is above its maximum, a budget below 1, or a negative clearance or count of spots is the caller's mistake, and panics where it's built.
 - A seed's polygon may change from one version of the package to the next.
