@@ -1,7 +1,5 @@
 import ../tests/plain
-
-const low = -2_147_483_648
-const high = 2_147_483_647
+import ../tests/samples { high, low }
 
 test "it agrees with the plain version, for every point and wall on a 5 by 5 grid" {
   points = List.filled_by(25, i => Point { x: i % 5, y: i / 5 })

@@ -1,4 +1,5 @@
 import ../tests/plain
+import ../tests/samples { high, low }
 
 test "segments meet exactly when the plain test says so, for every pair on a 4 by 4 grid" {
   points = List.filled_by(16, i => Point { x: i % 4, y: i / 4 })
@@ -15,8 +16,6 @@ test "they agree anywhere on the grid" (one: Segment, other: Segment) {
 }
 
 test "a miss that's too narrow for a float is still a miss" {
-  low = -2_147_483_648
-  high = 2_147_483_647
   long = Segment { from: Point { x: low, y: low }, to: Point { x: high, y: high - 1 } }
   beside = Point { x: high - 1, y: high - 2 }
   expect turn(long.from, long.to, beside) == -1

@@ -1,9 +1,7 @@
 // A box that holds a shape is never too small for it. These tests find such shapes by themselves.
 import ./geometry { Point }
 import ../tests/plain
-
-const low = -2_147_483_648
-const high = 2_147_483_647
+import ../tests/samples { high, low }
 
 // Tries the box both ways round, at opposite corners of the grid. Then tries the shape as a hole,
 // in the tightest frame, whose every grid point is a vertex.

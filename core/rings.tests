@@ -1,4 +1,5 @@
 import ../tests/plain
+import ../tests/samples { high, low }
 
 // It has a dent at (2, 2), and a straight corner at (2, 0).
 fn crown() -> List<Point> {
@@ -11,8 +12,6 @@ test "area is signed by the direction of travel" {
 }
 
 test "the area of the whole grid doesn't overflow" {
-  low = -2_147_483_648
-  high = 2_147_483_647
   ring = plain.points_of([(low, low), (high, low), (high, high), (low, high)])
   expect twice_signed_area(ring) == 36_893_488_130_239_234_050
 }

@@ -2,36 +2,32 @@
 // package checks each polygon that it returns.
 import polygons { Bounds, Request, Shape }
 import tasks
-
-const side = 2_000_000_000
+import ../tests/samples { rectangle, right_angled, small_hole, star, vast, vast_square }
 
 // The times below are for an optimized build, and `stet test` builds scripts without optimizing.
 const slowdown = 3
 
 fn main() {
-  star = Shape { kind: :star, vertices: 100_000 }
-  for (width, height) in [(side, 10_000), (10_000, side), (10_000, 10_000), (side, side)] {
-    cut(1, star, Bounds.sized(width, height), 5s, megabytes: 200)
+  for (width, height) in [(vast, 10_000), (10_000, vast), (10_000, 10_000), (vast, vast)] {
+    cut(1, star(100_000), Bounds.sized(width, height), 5s, megabytes: 200)
   }
 
-  cut(1, Shape { ..star, kind: :right_angled }, Bounds.sized(side, 10_000), 5s, megabytes: 200)
-  cut(1, Shape { ..star, vertices: 1_000_000 }, Bounds.sized(side, side), 15s, megabytes: 1_000)
+  cut(1, right_angled(100_000), Bounds.sized(vast, 10_000), 5s, megabytes: 200)
+  cut(1, star(1_000_000), vast_square, 15s, megabytes: 1_000)
 
-  small = Shape { kind: :convex, vertices: 4 }
-  for (length, across) in [(10_000_000, 1_000), (1_000_000, 100), (side, 10_000)] {
-    cut(10_000, small, Bounds.sized(length, across), 10s, megabytes: 100)
-    cut(10_000, small, Bounds.sized(across, length), 10s, megabytes: 100)
+  for (length, across) in [(10_000_000, 1_000), (1_000_000, 100), (vast, 10_000)] {
+    cut(10_000, small_hole, Bounds.sized(length, across), 10s, megabytes: 100)
+    cut(10_000, small_hole, Bounds.sized(across, length), 10s, megabytes: 100)
   }
 
-  cut(20_000, small, Bounds.sized(10_000, side), 40s, megabytes: 200)
-  cut(1_000, small, Bounds.sized(20_000, 20), 10s, megabytes: 100)
-  cut(1_000, small, Bounds.sized(20, 20_000), 10s, megabytes: 100)
+  cut(20_000, small_hole, Bounds.sized(10_000, vast), 40s, megabytes: 200)
+  cut(1_000, small_hole, Bounds.sized(20_000, 20), 10s, megabytes: 100)
+  cut(1_000, small_hole, Bounds.sized(20, 20_000), 10s, megabytes: 100)
 }
 
 // Cuts `count` holes in a rectangle.
 fn cut(count: Size, hole: Shape, bounds: Bounds, time: Duration, megabytes: Int) {
-  outline = Shape { kind: :right_angled, vertices: 4 }
-  request = Request { outline, holes: List.filled(count, hole), bounds }
+  request = Request { outline: rectangle, holes: List.filled(count, hole), bounds }
   limits = tasks.Limits { cpu: :total(time * slowdown), memory: megabytes * 1_000_000 }
   start = Clock.monotonic()
   holes = tasks.isolated(limits, f: () => polygons.generate(request, 0).holes.size)

@@ -1,6 +1,7 @@
 // Asks for very large polygons of every kind. The package checks each one that it returns, so this
 // only has to see that none is given up on.
-import polygons { Bounds, Kind, Request, Shape }
+import polygons { Kind, Request, Shape }
+import ../tests/samples { vast_square }
 
 fn main() {
   for kind in Kind.all {
@@ -23,12 +24,7 @@ fn main() {
 }
 
 fn draw(title: Str, outline: Shape, holes: [Shape]) {
-  request = Request {
-    outline,
-    holes,
-    bounds: Bounds.sized(2_000_000_000, 2_000_000_000),
-    attempts: 3,
-  }
+  request = Request { outline, holes, bounds: vast_square, attempts: 3 }
 
   start = Clock.monotonic()
   polygon = polygons.generate(request, 1)

@@ -1,13 +1,7 @@
 // Asks for very large and very crowded polygons with a clearance. The package checks each one that
 // it returns, so this only has to see that none is given up on, or is slow.
 import polygons { Bounds, Kind, Request, Shape }
-
-const whole_grid = Bounds {
-  min_x: -2_147_483_648,
-  min_y: -2_147_483_648,
-  max_x: 2_147_483_647,
-  max_y: 2_147_483_647,
-}
+import ../tests/samples { whole_grid }
 
 // README.md says that these fit in 1,000 by 1,000. The counts are in the order of the kinds.
 const capacities = [

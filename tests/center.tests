@@ -2,19 +2,16 @@
 import polygons { Bounds, Impossible, OutOfAttempts, Point, Request, Shape, generate }
 import ./judge { expect_met }
 import ./plain
-
-fn star(vertices: Int, spots: Int, bounds: Bounds = Bounds.sized(640, 480)) -> Request {
-  Request { outline: Shape { kind: :star, vertices }, bounds, spots }
-}
+import ./samples { in_box, rectangle, star, whole_grid }
 
 test "a room starts at its center, and the other spots are scattered" {
-  request = star(24, 10)
+  request = in_box(star(24), 640, 480, spots: 10)
   var others = List<Point>()
   for seed in 0..100 {
     polygon = generate(request, seed)
     expect judge.fault(request, polygon) == none
     expect polygon.spots.size == 10 and polygon.outline.center == polygon.spots[0]
-    expect polygon.outline.points == generate(star(24, 0), seed).outline.points
+    expect polygon.outline.points == generate(in_box(star(24), 640, 480), seed).outline.points
     others.extend(polygon.spots[1..])
   }
 
@@ -24,22 +21,22 @@ test "a room starts at its center, and the other spots are scattered" {
 }
 
 test "a player with a width starts at the center" {
-  expect_met(Request { ..star(24, 10), clearance: 16 }, each(0..100))
+  expect_met(in_box(star(24), 640, 480, clearance: 16, spots: 10), each(0..100))
 }
 
 test "the center is the only spot if one is asked for, and isn't a spot if none is" {
   seed = each(0..100)
-  polygon = generate(star(12, 1), seed)
+  polygon = generate(in_box(star(12), 640, 480, spots: 1), seed)
   expect polygon.spots == [polygon.outline.center else panic("it's a star")]
-  expect generate(star(12, 0), seed).spots.is_empty()
+  expect generate(in_box(star(12), 640, 480), seed).spots.is_empty()
 }
 
 test "the smallest star has room for its center alone" {
   seed = each(0..100)
-  polygon = generate(star(4, 1, Bounds.sized(2, 2)), seed)
+  polygon = generate(in_box(star(4), 2, 2, spots: 1), seed)
   expect polygon.outline.center == Point { x: 1, y: 1 }
   expect polygon.spots == plain.points_of([(1, 1)])
-  expect generate(star(4, 2, Bounds.sized(2, 2)), seed) fails Impossible {
+  expect generate(in_box(star(4), 2, 2, spots: 2), seed) fails Impossible {
     part: :spots,
     reason: :box_too_small,
   }
@@ -57,20 +54,17 @@ test "a star with features starts at its center" {
 
 test "so does one across the whole grid" {
   set_time_limit(120s)
-  low = -2_147_483_648
-  high = 2_147_483_647
-  whole_grid = Bounds { min_x: low, min_y: low, max_x: high, max_y: high }
-  expect_met(star(1000, 3, whole_grid), each(0..10))
+  expect_met(Request { outline: star(1000), bounds: whole_grid, spots: 3 }, each(0..10))
 }
 
 // In turn, the center can be in a hole, on its edge, too near it, and too near the outline.
 test "an attempt fails just when there's no room at the center, and a later one succeeds" {
-  holes: List<Shape> = [Shape { kind: :right_angled, vertices: 4 }]
+  holes: List<Shape> = [rectangle]
   request = each(
-    Request { ..star(24, 1), holes },
-    Request { ..star(8, 1, Bounds.sized(6, 6)), holes },
-    Request { ..star(24, 1), holes, clearance: 50 },
-    Request { ..star(4, 1), clearance: 80 },
+    in_box(star(24), 640, 480, holes, spots: 1),
+    in_box(star(8), 6, 6, holes, spots: 1),
+    in_box(star(24), 640, 480, holes, clearance: 50, spots: 1),
+    in_box(star(4), 640, 480, clearance: 80, spots: 1),
   )
 
   var blocked = 0

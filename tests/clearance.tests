@@ -2,56 +2,46 @@
 import polygons { Bounds, Impossible, Kind, OutOfAttempts, Request, Shape, generate }
 import ./judge { expect_met }
 import ./plain
-
-const rectangle = Shape { kind: :right_angled, vertices: 4 }
-
-fn roomy(outline: Shape, width: Int, height: Int, clearance: Int) -> Request {
-  Request { outline, bounds: Bounds.sized(width, height), clearance }
-}
+import ./samples { convex, high, in_box, low, rectangle, small_hole, whole_grid }
 
 test "a needle can't have a clearance" {
   spiked = Shape { kind: :general, vertices: 12, needles: 1 }
   seed = each(0..100)
-  expect_met(roomy(spiked, 640, 480, 0), seed)
-  expect generate(roomy(spiked, 640, 480, 1), seed) fails Impossible {
+  expect_met(in_box(spiked, 640, 480, clearance: 0), seed)
+  expect generate(in_box(spiked, 640, 480, clearance: 1), seed) fails Impossible {
     part: :outline,
     reason: :needle_with_clearance,
   }
 
-  holed = Request {
-    ..roomy(Shape { kind: :convex, vertices: 12 }, 640, 480, 1),
-    holes: [Shape { kind: :convex, vertices: 4 }, spiked],
-  }
+  holed = in_box(convex(12), 640, 480, holes: [small_hole, spiked], clearance: 1)
 
   expect generate(holed, seed) fails Impossible { part: :hole(1), reason: :needle_with_clearance }
 }
 
 test "a box that's narrower than the clearance is too small" {
   (width, height) = each((100, 16), (16, 100))
-  expect generate(roomy(rectangle, width, height, each(17, Int.max_value())), 1) fails Impossible {
-    part: :outline,
-    reason: :box_too_small,
-  }
+  request = in_box(rectangle, width, height, clearance: each(17, Int.max_value()))
+  expect generate(request, 1) fails Impossible { part: :outline, reason: :box_too_small }
 }
 
 test "a hole needs three times the clearance" {
   (width, height) = each((47, 48), (48, 47))
   holes = List.filled(each(1, 2), rectangle)
-  expect generate(Request { ..roomy(rectangle, width, height, 16), holes }, 1) fails Impossible {
+  expect generate(in_box(rectangle, width, height, holes, clearance: 16), 1) fails Impossible {
     part: :hole(0),
     reason: :box_too_small,
   }
 }
 
 test "a box that's as high as the clearance is just enough" {
-  request = roomy(rectangle, 100, 16, 16)
+  request = in_box(rectangle, 100, 16, clearance: 16)
   polygon = generate(request, each(0..100))
   expect judge.fault(request, polygon) == none
   expect polygon.outline.points.map(point => point.y).sorted() == [0, 0, 16, 16]
 }
 
 test "so is one of three times the clearance, for a hole" {
-  request = Request { ..roomy(rectangle, 48, 48, 16), holes: [rectangle] }
+  request = in_box(rectangle, 48, 48, holes: [rectangle], clearance: 16)
   polygon = generate(request, each(0..100)) catch OutOfAttempts(_) { return }
   expect Set.of(polygon.outline.points)
     == Set.of(plain.points_of([(0, 0), (48, 0), (48, 48), (0, 48)]))
@@ -61,24 +51,24 @@ test "so is one of three times the clearance, for a hole" {
 
 test "collinear vertices may be closer together than the clearance" {
   outline = Shape { kind: :right_angled, vertices: 104, collinear: 100 }
-  expect_met(roomy(outline, 64, 64, 16), each(0..100))
+  expect_met(in_box(outline, 64, 64, clearance: 16), each(0..100))
 }
 
 test "a convex outline can have nearly collinear corners and a clearance" {
   outline = Shape { kind: :convex, vertices: 30, collinear: 6, nearly_collinear: 3 }
-  expect_met(Request { ..roomy(outline, 2000, 2000, 100), attempts: 20 }, each(0..100))
+  expect_met(Request { ..in_box(outline, 2000, 2000, clearance: 100), attempts: 20 }, each(0..100))
 }
 
 test "so can a general one" {
   outline = Shape { kind: :general, vertices: 30, collinear: 6, nearly_collinear: 3 }
-  expect_met(roomy(outline, 2000, 2000, 20), each(0..100))
+  expect_met(in_box(outline, 2000, 2000, clearance: 20), each(0..100))
 }
 
 test "a crowded outline keeps its clearance" {
   set_time_limit(120s)
   (kind, vertices) =
     each((Kind.convex, 40), (Kind.star, 100), (Kind.right_angled, 1000), (Kind.general, 1000))
-  expect_met(roomy(Shape { kind, vertices }, 1000, 1000, 8), each(0..10))
+  expect_met(in_box(Shape { kind, vertices }, 1000, 1000, clearance: 8), each(0..10))
 }
 
 type Pairs = Int where 2 <= it <= 6
@@ -104,9 +94,10 @@ test "a cramped request with a clearance and spots is met in full, or fails" (
   seed: Int,
 ) {
   request = Request {
-    ..roomy(shape_of(outline, features.0, features.1), size.0, size.1, clearance),
+    ..in_box(shape_of(outline, features.0, features.1), size.0, size.1),
     holes: holes.map(hole => shape_of(hole, 0, 0)),
     attempts: 3,
+    clearance,
     spots,
   }
 
@@ -121,11 +112,9 @@ test "any kinds and features can have a clearance, anywhere on the grid" (
   nearly: Few,
   seed: Int,
 ) {
-  low = -2_147_483_648
-  high = 2_147_483_647
   for bounds in [
     Bounds { min_x: high - 2000, min_y: low, max_x: high, max_y: low + 2000 },
-    Bounds { min_x: low, min_y: low, max_x: high, max_y: high },
+    whole_grid,
   ] {
     request = Request {
       outline: shape_of(outline, collinear, nearly),

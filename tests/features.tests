@@ -1,9 +1,6 @@
-import polygons { Bounds, Impossible, Kind, Request, Shape, generate }
+import polygons { Impossible, Kind, Request, Shape, generate }
 import ./judge { expect_met }
-
-fn alone(outline: Shape, width: Int, height: Int) -> Request {
-  Request { outline, bounds: Bounds.sized(width, height) }
-}
+import ./samples { in_box, whole_grid }
 
 fn with_collinear(kind: Kind, corners: Int, collinear: Size) -> Shape {
   Shape { kind, vertices: corners + collinear, collinear }
@@ -19,44 +16,39 @@ test "a shape has exactly the collinear corners that were asked for" (
   seed: Int,
 ) {
   outline = with_collinear(kind, 2 * pairs, collinear)
-  low = -2_147_483_648
-  high = 2_147_483_647
-  expect_met(alone(outline, 300, 200), seed)
-  expect_met(
-    Request { outline, bounds: Bounds { min_x: low, min_y: low, max_x: high, max_y: high } },
-    seed,
-  )
+  expect_met(in_box(outline, 300, 200), seed)
+  expect_met(Request { outline, bounds: whole_grid }, seed)
 }
 
 test "a hole can have collinear corners" (kind: Kind, collinear: Collinear, seed: Int) {
-  request = alone(with_collinear(:star, 8, 3), 1000, 1000)
+  request = in_box(with_collinear(:star, 8, 3), 1000, 1000)
   expect_met(Request { ..request, holes: [with_collinear(kind, 4, collinear)] }, seed)
 }
 
 test "collinear corners can take every point of the box's border" {
-  expect_met(alone(with_collinear(each(Kind.convex, Kind.right_angled), 4, 8), 3, 3), 1)
+  expect_met(in_box(with_collinear(each(Kind.convex, Kind.right_angled), 4, 8), 3, 3), 1)
 }
 
 test "collinear corners can far outnumber the others" {
   expect_met(
-    alone(with_collinear(each(Kind.convex, Kind.star, Kind.general), 3, 300), 1000, 1000),
+    in_box(with_collinear(each(Kind.convex, Kind.star, Kind.general), 3, 300), 1000, 1000),
     1,
   )
-  expect_met(alone(with_collinear(:convex, 6, 100), 1000, 5), 1)
+  expect_met(in_box(with_collinear(:convex, 6, 100), 1000, 5), 1)
 }
 
 test "collinear corners don't count as corners that turn" {
-  expect generate(alone(with_collinear(:general, 2, 5), 9, 9), 1) fails Impossible {
+  expect generate(in_box(with_collinear(:general, 2, 5), 9, 9), 1) fails Impossible {
     reason: :too_few_corners,
     ..,
   }
 
-  expect generate(alone(with_collinear(:right_angled, 5, 1), 9, 9), 1) fails Impossible {
+  expect generate(in_box(with_collinear(:right_angled, 5, 1), 9, 9), 1) fails Impossible {
     reason: :odd_corners,
     ..,
   }
 
-  expect_met(alone(with_collinear(:right_angled, 6, 1), 9, 9), 1)
+  expect_met(in_box(with_collinear(:right_angled, 6, 1), 9, 9), 1)
 }
 
 type Some = Int where 0 <= it <= 3
@@ -83,18 +75,13 @@ test "all the features can be had together, in a shape and in its hole" (
 ) {
   outline = awkward(kind, 12, features)
   holes: List<Shape> = [awkward(hole_kind, 12, features)]
-  low = -2_147_483_648
-  high = 2_147_483_647
-  expect_met(Request { outline, holes, bounds: Bounds.sized(2000, 2000) }, seed)
-  expect_met(
-    Request { outline, holes, bounds: Bounds { min_x: low, min_y: low, max_x: high, max_y: high } },
-    seed,
-  )
+  expect_met(in_box(outline, 2000, 2000, holes), seed)
+  expect_met(Request { outline, holes, bounds: whole_grid }, seed)
 }
 
 test "half of the vertices can be nearly collinear" {
   kind = each(Kind.convex, Kind.star, Kind.general)
-  expect_met(alone(Shape { kind, vertices: 20, nearly_collinear: 10 }, 100_000, 100_000), 1)
+  expect_met(in_box(Shape { kind, vertices: 20, nearly_collinear: 10 }, 100_000, 100_000), 1)
 }
 
 test "more than half is refused, as is half with collinear corners too" {
@@ -103,7 +90,7 @@ test "more than half is refused, as is half with collinear corners too" {
     Shape { kind: :convex, vertices: 21, nearly_collinear: 10, collinear: 1 },
   )
 
-  expect generate(alone(outline, 999, 999), 1) fails Impossible { reason: :too_many_features, .. }
+  expect generate(in_box(outline, 999, 999), 1) fails Impossible { reason: :too_many_features, .. }
 }
 
 test "a feature that the kind can't have is refused" {
@@ -114,7 +101,7 @@ test "a feature that the kind can't have is refused" {
     Shape { kind: :star, vertices: 9, needles: 1 },
   )
 
-  expect generate(alone(outline, 999, 999), 1) fails Impossible {
+  expect generate(in_box(outline, 999, 999), 1) fails Impossible {
     reason: :wrong_kind_for_feature,
     ..,
   }
@@ -132,7 +119,7 @@ test "a cramped request with features is met in full, or fails" (
   seed: Int,
 ) {
   request = Request {
-    ..alone(with_collinear(kind, corners, collinear), width, height),
+    ..in_box(with_collinear(kind, corners, collinear), width, height),
     attempts: 5,
   }
 
@@ -148,7 +135,7 @@ test "so is one with every feature" (
   height: Side,
   seed: Int,
 ) {
-  request = Request { ..alone(awkward(kind, corners, features), width, height), attempts: 5 }
+  request = Request { ..in_box(awkward(kind, corners, features), width, height), attempts: 5 }
   polygon = generate(request, seed) catch _ { return }
   expect judge.fault(request, polygon) == none
 }
@@ -157,5 +144,5 @@ type Level = Int where 5 <= it <= 100
 
 test "two in five of the vertices can be needles" (vertices: Level, seed: Int) {
   outline = Shape { kind: :general, vertices, needles: vertices * 2 / 5 }
-  expect_met(alone(outline, 640, 480), seed)
+  expect_met(in_box(outline, 640, 480), seed)
 }

@@ -1,5 +1,6 @@
 import polygons { Bounds, Impossible, Kind, OutOfAttempts, Request, Shape, generate }
 import ./judge { expect_met }
+import ./samples { convex, rectangle, right_angled, star, whole_grid }
 
 type Pairs = Int where 2 <= it <= 6
 type Sketch = (Kind, Pairs)
@@ -24,12 +25,7 @@ test "holes can be cut in a shape that spans the whole grid" (
   holes: Sketches,
   seed: Int,
 ) {
-  low = -2_147_483_648
-  high = 2_147_483_647
-  expect_met(
-    holed(outline, holes, Bounds { min_x: low, min_y: low, max_x: high, max_y: high }),
-    seed,
-  )
+  expect_met(holed(outline, holes, whole_grid), seed)
 }
 
 type Side = Int where 1 <= it <= 16
@@ -62,8 +58,8 @@ test "a hole that needs most of the room gets it" {
 
 test "an impossible hole is named" {
   request = Request {
-    outline: Shape { kind: :convex, vertices: 4 },
-    holes: [Shape { kind: :star, vertices: 5 }, Shape { kind: :right_angled, vertices: 5 }],
+    outline: convex(4),
+    holes: [star(5), right_angled(5)],
     bounds: Bounds.sized(99, 99),
   }
 
@@ -76,11 +72,7 @@ test "an impossible hole is named" {
 
 // No triangle in this box has four grid points in a square strictly inside it.
 test "a hole that's never placed is named" {
-  request = Request {
-    outline: Shape { kind: :convex, vertices: 3 },
-    holes: [Shape { kind: :right_angled, vertices: 4 }],
-    bounds: Bounds.sized(3, 3),
-  }
+  request = Request { outline: convex(3), holes: [rectangle], bounds: Bounds.sized(3, 3) }
 
   expect generate(request, 1) fails OutOfAttempts { part: :hole(0), attempts: 100 }
 }
@@ -88,14 +80,9 @@ test "a hole that's never placed is named" {
 // Holes are placed largest first. A triangle's edges in this box have fewer than 300 grid points.
 test "it's named by its place in the request, and not by when it was tried" {
   at = each(0..3)
-  var holes = List.filled(2, Shape { kind: :convex, vertices: 3 })
+  var holes = List.filled(2, convex(3))
   holes.insert(at, Shape { kind: :convex, vertices: 303, collinear: 300 })
-  request = Request {
-    outline: Shape { kind: :convex, vertices: 12 },
-    holes,
-    bounds: Bounds.sized(99, 99),
-    attempts: 2,
-  }
+  request = Request { outline: convex(12), holes, bounds: Bounds.sized(99, 99), attempts: 2 }
 
   _ = generate(request, 1) catch OutOfAttempts(problem) {
     expect problem == OutOfAttempts { part: :hole(at), attempts: 2 }

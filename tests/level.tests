@@ -1,6 +1,7 @@
 // A game's level has an outline, holes, a clearance and spots all at once.
 import polygons { Bounds, Kind, Request, Shape, generate }
 import ./judge
+import ./samples { small_hole }
 
 test "levels of every kind are varied, dented and large" {
   set_time_limit(120s)
@@ -43,7 +44,7 @@ test "crowded levels and long ones are found for every seed" {
 
   request = Request {
     outline: Shape { kind, vertices: 24 },
-    holes: List.filled(holes, Shape { kind: :convex, vertices: 4 }),
+    holes: List.filled(holes, small_hole),
     bounds: Bounds.sized(width, 480),
     clearance: 16,
     spots: 10,

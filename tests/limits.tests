@@ -1,12 +1,6 @@
 // Requests whose counts are at the ends of their types.
-import polygons { Bounds, Impossible, Kind, OutOfAttempts, Request, Shape, generate }
-
-const whole_grid = Bounds {
-  min_x: -2_147_483_648,
-  min_y: -2_147_483_648,
-  max_x: 2_147_483_647,
-  max_y: 2_147_483_647,
-}
+import polygons { Impossible, Kind, OutOfAttempts, Request, Shape, generate }
+import ./samples { convex, general, whole_grid }
 
 test "an outline that no memory could hold is refused" {
   kind = each(Kind.all)
@@ -28,7 +22,7 @@ test "so is one that's nearly all collinear corners" {
 test "the hole that takes the total past the limit is named" {
   counts = each([4, Int.max_value(), Int.max_value()], [1 << 43, 1 << 43, 4])
   request = Request {
-    outline: Shape { kind: :convex, vertices: 4 },
+    outline: convex(4),
     holes: counts.map(vertices => Shape { kind: :general, vertices }),
     bounds: whole_grid,
   }
@@ -37,7 +31,7 @@ test "the hole that takes the total past the limit is named" {
 }
 
 test "spots count toward the limit, after the holes" {
-  triangle = Shape { kind: :general, vertices: 3 }
+  triangle = general(3)
   spots = each((1 << 44) - 5, Int.max_value())
   request = Request { outline: triangle, holes: [triangle], bounds: whole_grid, spots }
   expect generate(request, 1) fails Impossible { part: :spots, reason: :too_many_vertices }
@@ -50,7 +44,7 @@ test "spots count toward the limit, after the holes" {
 }
 
 test "spots that are just within the limit, and can't fit, use up the budget and not the memory" {
-  outline = Shape { kind: :general, vertices: 3 }
+  outline = general(3)
   request = Request { outline, bounds: whole_grid, clearance: 2_000, spots: (1 << 44) - 3 }
   expect generate(request, 1) fails OutOfAttempts { part: :spots, attempts: 100 }
 }

@@ -1,13 +1,7 @@
 // Holes in a box that's much longer one way than the other.
 import polygons { Bounds, Kind, Point, Request, Shape, generate }
 import ./judge { expect_met }
-
-const rectangle = Shape { kind: :right_angled, vertices: 4 }
-const small = Shape { kind: :convex, vertices: 4 }
-
-fn strip(length: Int, across: Int, is_upright: Bool) -> Bounds {
-  if is_upright { Bounds.sized(across, length) } else { Bounds.sized(length, across) }
-}
+import ./samples { rectangle, small_hole, strip, vast }
 
 test "a hole that only fits by being long is found" {
   set_time_limit(120s)
@@ -18,7 +12,7 @@ test "a hole that only fits by being long is found" {
 
 test "so is one that has to be thousands of times as long as it's high" {
   hole = Shape { ..rectangle, vertices: 50_004, collinear: 50_000 }
-  bounds = strip(2_000_000_000, 6, each(false, true))
+  bounds = strip(vast, 6, each(false, true))
   polygon = generate(Request { outline: rectangle, holes: [hole], bounds, attempts: 1 }, 0)
   expect polygon.holes[0].points.size == 50_004
 }
@@ -27,7 +21,13 @@ test "so is one that has to be thousands of times as long as it's high" {
 test "a crowded strip has room for 1,000 small holes" {
   set_time_limit(120s)
   bounds = strip(20_000, 20, each(false, true))
-  request = Request { outline: rectangle, holes: List.filled(1_000, small), bounds, attempts: 2 }
+  request = Request {
+    outline: rectangle,
+    holes: List.filled(1_000, small_hole),
+    bounds,
+    attempts: 2,
+  }
+
   expect generate(request, each(0..10)).holes.size == 1_000
 }
 
@@ -75,7 +75,7 @@ fn level(hole: Shape, bounds: Bounds) -> Request {
 
 test "a scrolling level's holes are squat, large, varied and scattered" {
   bounds = scrolling[each(0..3)]
-  boxes = hole_boxes(level(small, bounds), 100)
+  boxes = hole_boxes(level(small_hole, bounds), 100)
   expect boxes.size == 2_000 and percent_squat(boxes) >= 80
   for sizes in [boxes.map(box => box.width()).sorted(), boxes.map(box => box.height()).sorted()] {
     expect sizes[999] >= 40

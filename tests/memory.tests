@@ -1,9 +1,7 @@
 // A request takes memory in proportion to its vertices and spots.
 import polygons { Bounds, Kind, Request, Shape, generate }
 import tasks
-
-const side = 2_000_000_000
-const rectangle = Shape { kind: :right_angled, vertices: 4 }
+import ./samples { rectangle, strip, vast, vast_square }
 
 fn expect_lean(request: Request, seed: Int) {
   items = request.outline.vertices + request.holes.sum(hole => hole.vertices) + request.spots
@@ -13,11 +11,11 @@ fn expect_lean(request: Request, seed: Int) {
 
 test "a large hole takes little memory" {
   (kind, bounds) = each(
-    (Kind.star, Bounds.sized(side, 10_000)),
-    (Kind.star, Bounds.sized(10_000, side)),
+    (Kind.star, Bounds.sized(vast, 10_000)),
+    (Kind.star, Bounds.sized(10_000, vast)),
     (Kind.star, Bounds.sized(10_000, 10_000)),
-    (Kind.star, Bounds.sized(side, side)),
-    (Kind.right_angled, Bounds.sized(side, 10_000)),
+    (Kind.star, vast_square),
+    (Kind.right_angled, Bounds.sized(vast, 10_000)),
   )
 
   expect_lean(Request { outline: rectangle, holes: [Shape { kind, vertices: 50_000 }], bounds }, 0)
@@ -43,7 +41,7 @@ test "so does any request with holes, in any box" (
   request = Request {
     outline: Shape { kind: kinds.0, vertices: 12 },
     holes: List.filled(1 << doublings, Shape { kind: kinds.1, vertices: 16_000 >> doublings }),
-    bounds: if is_upright { Bounds.sized(across, side) } else { Bounds.sized(side, across) },
+    bounds: strip(vast, across, is_upright),
     clearance: if has_players { 2 } else { 0 },
     spots: if has_players { 20 } else { 0 },
   }

@@ -1,5 +1,6 @@
 // The same request and seed give the same result.
 import polygons { Bounds, Kind, Outline, Request, Shape, generate }
+import ./samples { convex, in_box, star }
 
 // Describes all that a caller can see of a result, or of a failure.
 fn outcome(request: Request, seed: Int) -> Text {
@@ -62,14 +63,11 @@ test "a seed repeats a level with a clearance and spots" (kind: Kind, seed: Int)
 }
 
 test "a seed repeats a result that took several attempts, and a failure" {
-  request = each(
-    Request { outline: Shape { kind: :convex, vertices: 48 }, bounds: Bounds.sized(49, 49) },
-    Request {
-      outline: Shape { kind: :general, vertices: 8, collinear: 1 },
-      holes: List.filled(3, Shape { kind: :star, vertices: 4 }),
-      bounds: Bounds.sized(16, 16),
-    },
-  )
+  request = each(in_box(convex(48), 49, 49), Request {
+    outline: Shape { kind: :general, vertices: 8, collinear: 1 },
+    holes: List.filled(3, star(4)),
+    bounds: Bounds.sized(16, 16),
+  })
 
   var retried = 0
   for seed in 0..40 {
@@ -110,7 +108,7 @@ test fingerprint {
 fn level_fingerprint(kind: Kind, clearance: Int, spots: Int) -> Int {
   request = Request {
     outline: Shape { kind, vertices: 24 },
-    holes: [Shape { kind: :star, vertices: 6 }],
+    holes: [star(6)],
     bounds: Bounds.sized(640, 480),
     clearance,
     spots,

@@ -1,10 +1,7 @@
 // A polygon takes about as long for each vertex, whatever sort of polygon it is.
 import polygons { Bounds, Kind, Request, Shape, generate }
 import tasks
-
-const side = 2_000_000_000
-const square = Bounds.sized(side, side)
-const strip = Bounds.sized(side, 10)
+import ./samples { general, rectangle, small_hole, star, strip, vast, vast_square }
 
 // In a test, this limit is counted in calls and loop passes, so it's the same on every machine. A
 // plain polygon of these sizes uses at most a third of it.
@@ -16,19 +13,17 @@ fn expect_quick(outline: Shape, bounds: Bounds, seed: Int, clearance: Int = 0) {
 }
 
 test "a rectangle with many collinear corners is quick" {
-  expect_quick(Shape { kind: :right_angled, vertices: 40_004, collinear: 40_000 }, square, 3)
+  expect_quick(Shape { kind: :right_angled, vertices: 40_004, collinear: 40_000 }, vast_square, 3)
 }
 
-test "a star in a thin box is quick" {
-  expect_quick(Shape { kind: :star, vertices: 40_000 }, strip, 5)
-}
+test "a star in a thin box is quick" { expect_quick(star(40_000), Bounds.sized(vast, 10), 5) }
 
 test "a star with many nearly collinear corners is quick" {
-  expect_quick(Shape { kind: :star, vertices: 40_000, nearly_collinear: 10_000 }, square, 1)
+  expect_quick(Shape { kind: :star, vertices: 40_000, nearly_collinear: 10_000 }, vast_square, 1)
 }
 
 test "a general polygon in a thin box is quick" {
-  expect_quick(Shape { kind: :general, vertices: 40_000 }, strip, 1)
+  expect_quick(general(40_000), Bounds.sized(vast, 10), 1)
 }
 
 test "a shape with a clearance is quick" {
@@ -36,7 +31,7 @@ test "a shape with a clearance is quick" {
   kind = each(Kind.all)
   nearly_collinear = if kind == :right_angled { 0 } else { 1_000 }
   outline = Shape { kind, vertices: 32_000, collinear: 1_000, nearly_collinear }
-  expect_quick(outline, square, 1, clearance: 1_000)
+  expect_quick(outline, vast_square, 1, clearance: 1_000)
 }
 
 type Magnitude = Int where 1 <= it <= 15
@@ -56,7 +51,7 @@ test "any shape is quick" (kind: Kind, magnitude: Magnitude, eighths: Eighths, s
     needles: if kind == :general { turning * eighths / 16 } else { 0 },
   }
 
-  expect_quick(outline, square, seed)
+  expect_quick(outline, vast_square, seed)
 }
 
 // A thin box has no room for many convex corners.
@@ -71,7 +66,7 @@ test "any shape is quick in a thin box, either way round" (
 ) {
   set_time_limit(120s)
   across = 10 << doublings
-  bounds = if is_upright { Bounds.sized(across, side) } else { Bounds.sized(side, across) }
+  bounds = strip(vast, across, is_upright)
   expect_quick(Shape { kind, vertices: 32_000 }, bounds, seed)
 }
 
@@ -81,11 +76,9 @@ fn expect_holes_within(time: Duration, request: Request, seed: Int) {
   expect tasks.isolated(limits, f: () => generate(request, seed).holes.size) == request.holes.size
 }
 
-const small_hole = Shape { kind: :convex, vertices: 4 }
-
 test "many holes in a wide box are quick" {
   request = Request {
-    outline: Shape { kind: :right_angled, vertices: 4 },
+    outline: rectangle,
     holes: List.filled(2_000, small_hole),
     bounds: Bounds.sized(10_000_000, 1_000),
   }
@@ -103,11 +96,11 @@ test "holes are quick in any outline and box, either way round" (
   seed: Int,
 ) {
   set_time_limit(120s)
-  across = side / 10.pow(tenfolds)
+  across = vast / 10.pow(tenfolds)
   request = Request {
     outline: Shape { kind: kinds.0, vertices: 24 },
     holes: List.filled(1_000, Shape { kind: kinds.1, vertices: 4 }),
-    bounds: if is_upright { Bounds.sized(across, side) } else { Bounds.sized(side, across) },
+    bounds: strip(vast, across, is_upright),
     clearance: if has_clearance { 8 } else { 0 },
   }
 
@@ -120,7 +113,7 @@ test "so are holes in a large outline" {
   request = Request {
     outline: Shape { kind, vertices: 4_000 },
     holes: List.filled(500, small_hole),
-    bounds: each(square, Bounds.sized(side, 100_000), Bounds.sized(100_000, side)),
+    bounds: each(vast_square, Bounds.sized(vast, 100_000), Bounds.sized(100_000, vast)),
   }
 
   expect_holes_within(if kind == :star { 1s } else { 500ms }, request, 0)
@@ -140,9 +133,9 @@ test "a hole that has to be long is as quick as an outline" (
   clearance = if has_clearance and kind != :star { 4 } else { 0 }
   across = (20 << (doublings / 2)) * max(1, clearance)
   request = Request {
-    outline: Shape { kind: :right_angled, vertices: 4 },
+    outline: rectangle,
     holes: [Shape { kind, vertices: 32_000 }],
-    bounds: if is_upright { Bounds.sized(across, side) } else { Bounds.sized(side, across) },
+    bounds: strip(vast, across, is_upright),
     clearance,
   }
 

@@ -1,49 +1,51 @@
 // The spots are in the solid part, and leave room for a player on each.
-import polygons { Bounds, Impossible, Kind, OutOfAttempts, Point, Request, Shape, generate }
+import polygons { Impossible, Kind, OutOfAttempts, Point, Request, Shape, generate }
 import ./judge { expect_met }
 import ./plain
-
-fn room(width: Int, height: Int, clearance: Int, spots: Int) -> Request {
-  outline = Shape { kind: :right_angled, vertices: 4 }
-  Request { outline, bounds: Bounds.sized(width, height), clearance, spots }
-}
+import ./samples { convex, in_box, rectangle, right_angled, star, vast, whole_grid }
 
 test "the one place to stand is found" {
-  side = each(16, 2_000_000_000)
-  polygon = generate(room(side, side, side, 1), each(0..100))
+  side = each(16, vast)
+  polygon = generate(in_box(rectangle, side, side, clearance: side, spots: 1), each(0..100))
   expect polygon.twice_area == 2 * i128(side) * side
   expect polygon.spots == plain.points_of([(side / 2, side / 2)])
 }
 
 test "so is a line of them, down a long corridor that's just wide enough" {
-  expect_met(room(2_000_000_000, 100_000_000, 100_000_000, 3), 1)
-  too_odd = Request { ..room(2_000_000_000, 100_000_001, 100_000_001, 1), attempts: 2 }
+  expect_met(in_box(rectangle, vast, 100_000_000, clearance: 100_000_000, spots: 3), 1)
+  too_odd = Request {
+    ..in_box(rectangle, vast, 100_000_001, clearance: 100_000_001, spots: 1),
+    attempts: 2,
+  }
+
   expect generate(too_odd, 1) fails OutOfAttempts { part: :spots, attempts: 2 }
 }
 
 test "spots that don't fit use up the budget" {
-  request = each(room(16, 16, 16, 2), room(15, 15, 15, 1), room(4, 4, 2, 9))
+  request = each(
+    in_box(rectangle, 16, 16, clearance: 16, spots: 2),
+    in_box(rectangle, 15, 15, clearance: 15, spots: 1),
+    in_box(rectangle, 4, 4, clearance: 2, spots: 9),
+  )
   expect generate(request, each(0..100)) fails OutOfAttempts { part: :spots, attempts: 100 }
 }
 
 test "more spots than the box has inner points are refused" {
-  request = each(room(16, 16, 0, 226), room(16, 1, 0, 1), room(16, 16, 0, Int.max_value()))
+  request = each(
+    in_box(rectangle, 16, 16, spots: 226),
+    in_box(rectangle, 16, 1, spots: 1),
+    in_box(rectangle, 16, 16, spots: Int.max_value()),
+  )
   expect generate(request, 1) fails Impossible { part: :spots, reason: :box_too_small }
 }
 
-fn holed_star() -> Request {
-  Request {
-    outline: Shape { kind: :star, vertices: 12 },
-    holes: [Shape { kind: :right_angled, vertices: 6 }],
-    bounds: Bounds.sized(640, 480),
-  }
-}
+const holed_star = in_box(star(12), 640, 480, holes: [right_angled(6)])
 
 test "spots don't change a seed's polygon, unless it's a star with no room at its center" {
   seed = each(0..100)
   (clearance, spots) = each((0, 50), (16, 10))
   outline = Shape { kind: each(Kind.all), vertices: 12 }
-  request = Request { ..holed_star(), outline, clearance, spots }
+  request = Request { ..holed_star, outline, clearance, spots }
   polygon = generate(request, seed)
   expect judge.fault(request, polygon) == none
 
@@ -59,7 +61,7 @@ test "spots don't change a seed's polygon, unless it's a star with no room at it
 }
 
 test "spots are spread evenly over the solid part" {
-  request = Request { ..holed_star(), spots: 4000 }
+  request = Request { ..holed_star, spots: 4000 }
   polygon = generate(request, each(0..3))
   rings: List<List<Point>> = [polygon.outline.points, polygon.holes[0].points]
 
@@ -75,19 +77,12 @@ test "spots are spread evenly over the solid part" {
 }
 
 test "a level can't hold any number of players" {
-  request = Request { ..holed_star(), clearance: 16, spots: 5000 }
+  request = Request { ..holed_star, clearance: 16, spots: 5000 }
   expect generate(request, 0) fails OutOfAttempts { part: :spots, attempts: 100 }
 }
 
 test "a clearance can be a quarter of the grid" {
-  low = -2_147_483_648
-  high = 2_147_483_647
-  request = Request {
-    outline: Shape { kind: :convex, vertices: 3 },
-    bounds: Bounds { min_x: low, min_y: low, max_x: high, max_y: high },
-    clearance: 1_000_000_000,
-    spots: 1,
-  }
+  request = Request { outline: convex(3), bounds: whole_grid, clearance: 1_000_000_000, spots: 1 }
 
   expect_met(request, each(0..100))
 }
