@@ -1,13 +1,12 @@
 import random
 import ../tests/plain
+import ../tests/samples { Between }
 import ./scatter
-
-type Narrow = Int where 1 <= it <= 12
 
 // The ring is bent again and again, so that it ends up crowded.
 test "a bend is made just when the ring would be simple and keep its clearance" (
   is_star: Bool,
-  clearance: Narrow,
+  clearance: Between<1, 12>,
   seed: Int,
 ) {
   bounds = Bounds.sized(90, 70)

@@ -2,9 +2,7 @@ import ../core/request { Kind, Shape }
 import ../tests/plain
 import ./holes
 import ./shapes
-
-type Side = Int where 2 <= it <= 30
-type Narrow = Int where 0 <= it <= 6
+import ../tests/samples { Between }
 
 // Returns a small outline, with a hole if there's room for one.
 fn draw_some(kind: Kind, bounds: Bounds, clearance: Int, edit rng: Rng) -> List<Drawing>? {
@@ -27,8 +25,8 @@ fn free_points(all_rings: [List<Point>], bounds: Bounds, clearance: Int) -> List
 
 test "scattering only stops once no free point is left" (
   kind: Kind,
-  size: (Side, Side),
-  clearance: Narrow,
+  size: (Between<2, 30>, Between<2, 30>),
+  clearance: Between<0, 6>,
   seed: Int,
 ) {
   var rng = random.new(seed)
@@ -53,7 +51,7 @@ test "scattering only stops once no free point is left" (
 
 test "with no clearance, every inner point can be a spot" (
   kind: Kind,
-  size: (Side, Side),
+  size: (Between<2, 30>, Between<2, 30>),
   seed: Int,
 ) {
   var rng = random.new(seed)

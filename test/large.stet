@@ -1,19 +1,18 @@
 // Asks for very large polygons of every kind. The package checks each one that it returns, so this
 // only has to see that none is given up on.
 import polygons { Kind, Request, Shape }
-import ../tests/samples { vast_square }
+import ../tests/samples { vast_square, with_features }
 
 fn main() {
   for kind in Kind.all {
     draw("a million vertices", Shape { kind, vertices: 1_000_000 }, [])
 
-    awkward = Shape {
-      kind,
-      vertices: 100_000,
+    awkward = with_features(
+      Shape { kind, vertices: 100_000 },
       collinear: 40_000,
-      nearly_collinear: if kind == :right_angled { 0 } else { 5_000 },
-      needles: if kind == :general { 5_000 } else { 0 },
-    }
+      nearly_collinear: 5_000,
+      needles: 5_000,
+    )
 
     draw("many features", awkward, [])
     draw("many holes", Shape { kind, vertices: 1_000 }, List.filled(5_000, Shape {

@@ -2,7 +2,10 @@
 import polygons { Bounds, Impossible, Kind, OutOfAttempts, Request, Shape, generate }
 import ./judge { expect_met }
 import ./plain
-import ./samples { convex, high, in_box, low, rectangle, small_hole, whole_grid }
+import ./samples {
+  Between, Sketch, Sketches, convex, high, in_box, low, plus_features, rectangle, shape_of,
+  small_hole, whole_grid,
+}
 
 test "a needle can't have a clearance" {
   spiked = Shape { kind: :general, vertices: 12, needles: 1 }
@@ -71,31 +74,19 @@ test "a crowded outline keeps its clearance" {
   expect_met(in_box(Shape { kind, vertices }, 1000, 1000, clearance: 8), each(0..10))
 }
 
-type Pairs = Int where 2 <= it <= 6
-type Sketch = (Kind, Pairs)
-type Sketches = List<Sketch> where it.size <= 2
-type Side = Int where 1 <= it <= 80
-type Few = Int where 0 <= it <= 3
-type Narrow = Int where 1 <= it <= 8
-
-fn shape_of(sketch: Sketch, collinear: Few, nearly: Few) -> Shape {
-  (kind, pairs) = sketch
-  nearly_collinear = if kind == :right_angled { 0 } else { nearly }
-  Shape { kind, vertices: 2 * pairs + collinear + nearly_collinear, collinear, nearly_collinear }
-}
-
 test "a cramped request with a clearance and spots is met in full, or fails" (
   outline: Sketch,
-  holes: Sketches,
-  features: (Few, Few),
-  size: (Side, Side),
-  clearance: Narrow,
-  spots: Few,
+  holes: Sketches<2>,
+  collinear: Between<0, 3>,
+  nearly_collinear: Between<0, 3>,
+  size: (Between<1, 80>, Between<1, 80>),
+  clearance: Between<1, 8>,
+  spots: Between<0, 3>,
   seed: Int,
 ) {
   request = Request {
-    ..in_box(shape_of(outline, features.0, features.1), size.0, size.1),
-    holes: holes.map(hole => shape_of(hole, 0, 0)),
+    ..in_box(plus_features(shape_of(outline), collinear, nearly_collinear), size.0, size.1),
+    holes: holes.map(shape_of),
     attempts: 3,
     clearance,
     spots,
@@ -107,9 +98,9 @@ test "a cramped request with a clearance and spots is met in full, or fails" (
 
 test "any kinds and features can have a clearance, anywhere on the grid" (
   outline: Sketch,
-  holes: Sketches,
-  collinear: Few,
-  nearly: Few,
+  holes: Sketches<2>,
+  collinear: Between<0, 3>,
+  nearly_collinear: Between<0, 3>,
   seed: Int,
 ) {
   for bounds in [
@@ -117,8 +108,8 @@ test "any kinds and features can have a clearance, anywhere on the grid" (
     whole_grid,
   ] {
     request = Request {
-      outline: shape_of(outline, collinear, nearly),
-      holes: holes.map(hole => shape_of(hole, collinear, nearly)),
+      outline: plus_features(shape_of(outline), collinear, nearly_collinear),
+      holes: holes.map(hole => plus_features(shape_of(hole), collinear, nearly_collinear)),
       bounds,
       clearance: bounds.width() / 100,
       spots: 5,

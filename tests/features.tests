@@ -1,82 +1,62 @@
 import polygons { Impossible, Kind, Request, Shape, generate }
 import ./judge { expect_met }
-import ./samples { in_box, whole_grid }
-
-fn with_collinear(kind: Kind, corners: Int, collinear: Size) -> Shape {
-  Shape { kind, vertices: corners + collinear, collinear }
+import ./samples {
+  Between, convex, general, in_box, plus_features, rectangle, right_angled, star, whole_grid,
 }
-
-type Pairs = Int where 2 <= it <= 10
-type Collinear = Int where 0 <= it <= 60
 
 test "a shape has exactly the collinear corners that were asked for" (
   kind: Kind,
-  pairs: Pairs,
-  collinear: Collinear,
+  pairs: Between<2, 10>,
+  collinear: Between<0, 60>,
   seed: Int,
 ) {
-  outline = with_collinear(kind, 2 * pairs, collinear)
+  outline = plus_features(Shape { kind, vertices: 2 * pairs }, collinear)
   expect_met(in_box(outline, 300, 200), seed)
   expect_met(Request { outline, bounds: whole_grid }, seed)
 }
 
-test "a hole can have collinear corners" (kind: Kind, collinear: Collinear, seed: Int) {
-  request = in_box(with_collinear(:star, 8, 3), 1000, 1000)
-  expect_met(Request { ..request, holes: [with_collinear(kind, 4, collinear)] }, seed)
+test "a hole can have collinear corners" (kind: Kind, collinear: Between<0, 60>, seed: Int) {
+  hole = plus_features(Shape { kind, vertices: 4 }, collinear)
+  expect_met(in_box(plus_features(star(8), collinear: 3), 1000, 1000, holes: [hole]), seed)
 }
 
 test "collinear corners can take every point of the box's border" {
-  expect_met(in_box(with_collinear(each(Kind.convex, Kind.right_angled), 4, 8), 3, 3), 1)
+  expect_met(in_box(plus_features(each(convex(4), rectangle), collinear: 8), 3, 3), 1)
 }
 
 test "collinear corners can far outnumber the others" {
-  expect_met(
-    in_box(with_collinear(each(Kind.convex, Kind.star, Kind.general), 3, 300), 1000, 1000),
-    1,
-  )
-  expect_met(in_box(with_collinear(:convex, 6, 100), 1000, 5), 1)
+  triangle = each(convex(3), star(3), general(3))
+  expect_met(in_box(plus_features(triangle, collinear: 300), 1000, 1000), 1)
+  expect_met(in_box(plus_features(convex(6), collinear: 100), 1000, 5), 1)
 }
 
 test "collinear corners don't count as corners that turn" {
-  expect generate(in_box(with_collinear(:general, 2, 5), 9, 9), 1) fails Impossible {
+  expect generate(in_box(plus_features(general(2), collinear: 5), 9, 9), 1) fails Impossible {
     reason: :too_few_corners,
     ..,
   }
 
-  expect generate(in_box(with_collinear(:right_angled, 5, 1), 9, 9), 1) fails Impossible {
+  expect generate(in_box(plus_features(right_angled(5), collinear: 1), 9, 9), 1) fails Impossible {
     reason: :odd_corners,
     ..,
   }
 
-  expect_met(in_box(with_collinear(:right_angled, 6, 1), 9, 9), 1)
-}
-
-type Some = Int where 0 <= it <= 3
-
-// Leaves out the features that the kind can't have.
-fn awkward(kind: Kind, corners: Int, features: (Some, Some, Some)) -> Shape {
-  collinear = features.0
-  nearly_collinear = if kind == :right_angled { 0 } else { features.1 }
-  needles = if kind == :general { features.2 } else { 0 }
-  Shape {
-    kind,
-    vertices: corners + collinear + nearly_collinear + needles,
-    collinear,
-    nearly_collinear,
-    needles,
-  }
+  expect_met(in_box(plus_features(right_angled(6), collinear: 1), 9, 9), 1)
 }
 
 test "all the features can be had together, in a shape and in its hole" (
   kind: Kind,
   hole_kind: Kind,
-  features: (Some, Some, Some),
+  collinear: Between<0, 3>,
+  nearly_collinear: Between<0, 3>,
+  needles: Between<0, 3>,
   seed: Int,
 ) {
-  outline = awkward(kind, 12, features)
-  holes: List<Shape> = [awkward(hole_kind, 12, features)]
-  expect_met(in_box(outline, 2000, 2000, holes), seed)
-  expect_met(Request { outline, holes, bounds: whole_grid }, seed)
+  outline = plus_features(Shape { kind, vertices: 12 }, collinear, nearly_collinear, needles)
+  hole =
+    plus_features(Shape { kind: hole_kind, vertices: 12 }, collinear, nearly_collinear, needles)
+  expect_met(in_box(outline, 2000, 2000, holes: [hole]), seed)
+  expect_met(Request { outline, holes: [hole], bounds: whole_grid }, seed)
 }
 
 test "half of the vertices can be nearly collinear" {
@@ -107,21 +87,16 @@ test "a feature that the kind can't have is refused" {
   }
 }
 
-type Side = Int where 0 <= it <= 24
-type Few = Int where 0 <= it <= 8
-
 test "a cramped request with features is met in full, or fails" (
   kind: Kind,
-  corners: Few,
-  collinear: Few,
-  width: Side,
-  height: Side,
+  corners: Between<0, 8>,
+  collinear: Between<0, 8>,
+  width: Between<0, 24>,
+  height: Between<0, 24>,
   seed: Int,
 ) {
-  request = Request {
-    ..in_box(with_collinear(kind, corners, collinear), width, height),
-    attempts: 5,
-  }
+  outline = plus_features(Shape { kind, vertices: corners }, collinear)
+  request = Request { ..in_box(outline, width, height), attempts: 5 }
 
   polygon = generate(request, seed) catch _ { return }
   expect judge.fault(request, polygon) == none
@@ -129,20 +104,21 @@ test "a cramped request with features is met in full, or fails" (
 
 test "so is one with every feature" (
   kind: Kind,
-  corners: Few,
-  features: (Some, Some, Some),
-  width: Side,
-  height: Side,
+  corners: Between<0, 8>,
+  collinear: Between<0, 3>,
+  nearly_collinear: Between<0, 3>,
+  needles: Between<0, 3>,
+  width: Between<0, 24>,
+  height: Between<0, 24>,
   seed: Int,
 ) {
-  request = Request { ..in_box(awkward(kind, corners, features), width, height), attempts: 5 }
+  outline = plus_features(Shape { kind, vertices: corners }, collinear, nearly_collinear, needles)
+  request = Request { ..in_box(outline, width, height), attempts: 5 }
   polygon = generate(request, seed) catch _ { return }
   expect judge.fault(request, polygon) == none
 }
 
-type Level = Int where 5 <= it <= 100
-
-test "two in five of the vertices can be needles" (vertices: Level, seed: Int) {
+test "two in five of the vertices can be needles" (vertices: Between<5, 100>, seed: Int) {
   outline = Shape { kind: :general, vertices, needles: vertices * 2 / 5 }
   expect_met(in_box(outline, 640, 480), seed)
 }

@@ -1,14 +1,16 @@
 import polygons { Bounds, Impossible, Kind, OutOfAttempts, Request, Shape, generate }
 import ./judge { expect_met }
-import ./samples { convex, general, high, in_box, low, right_angled, star, whole_grid }
+import ./samples { Between, convex, general, high, in_box, low, right_angled, star, whole_grid }
 
-type Pairs = Int where 2 <= it <= 20
-
-test "a roomy request is met" (kind: Kind, pairs: Pairs, seed: Int) {
+test "a roomy request is met" (kind: Kind, pairs: Between<2, 20>, seed: Int) {
   expect_met(in_box(Shape { kind, vertices: 2 * pairs }, 300, 200), seed)
 }
 
-test "the box can be the whole grid, or in a corner of it" (kind: Kind, pairs: Pairs, seed: Int) {
+test "the box can be the whole grid, or in a corner of it" (
+  kind: Kind,
+  pairs: Between<2, 20>,
+  seed: Int,
+) {
   for bounds in [
     whole_grid,
     Bounds { min_x: high - 60, min_y: low, max_x: high, max_y: low + 60 },
@@ -18,14 +20,13 @@ test "the box can be the whole grid, or in a corner of it" (kind: Kind, pairs: P
   }
 }
 
-type Side = Int where 0 <= it <= 7
-type Count = Int where -1 <= it <= 30
+type CrampedVertices = Int where -1 <= it <= 30
 
 test "a cramped request is met in full, or fails" (
   kind: Kind,
-  vertices: Count,
-  width: Side,
-  height: Side,
+  vertices: CrampedVertices,
+  width: Between<0, 7>,
+  height: Between<0, 7>,
   seed: Int,
 ) {
   request = Request { ..in_box(Shape { kind, vertices }, width, height), attempts: 5 }
@@ -114,7 +115,7 @@ test "a right-angled polygon has an even number of corners" {
 }
 
 test "a right-angled polygon has four more outward corners than inward ones" (
-  pairs: Pairs,
+  pairs: Between<2, 20>,
   seed: Int,
 ) {
   polygon = generate(in_box(right_angled(2 * pairs), 50, 50), seed)

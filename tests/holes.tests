@@ -1,12 +1,8 @@
 import polygons { Bounds, Impossible, Kind, OutOfAttempts, Request, Shape, generate }
 import ./judge { expect_met }
-import ./samples { convex, rectangle, right_angled, star, whole_grid }
-
-type Pairs = Int where 2 <= it <= 6
-type Sketch = (Kind, Pairs)
-type Sketches = List<Sketch> where it.size <= 5
-
-fn shape_of(sketch: Sketch) -> Shape { Shape { kind: sketch.0, vertices: 2 * sketch.1 } }
+import ./samples {
+  Between, Sketch, Sketches, convex, rectangle, right_angled, shape_of, star, whole_grid,
+}
 
 fn holed(outline: Sketch, holes: [Sketch], bounds: Bounds) -> Request {
   Request { outline: shape_of(outline), holes: holes.map(shape_of), bounds }
@@ -14,7 +10,7 @@ fn holed(outline: Sketch, holes: [Sketch], bounds: Bounds) -> Request {
 
 test "any kind of hole can be cut in any kind of shape" (
   outline: Sketch,
-  holes: Sketches,
+  holes: Sketches<5>,
   seed: Int,
 ) {
   expect_met(holed(outline, holes, Bounds { min_x: -200, min_y: 50, max_x: 100, max_y: 250 }), seed)
@@ -22,19 +18,17 @@ test "any kind of hole can be cut in any kind of shape" (
 
 test "holes can be cut in a shape that spans the whole grid" (
   outline: Sketch,
-  holes: Sketches,
+  holes: Sketches<5>,
   seed: Int,
 ) {
   expect_met(holed(outline, holes, whole_grid), seed)
 }
 
-type Side = Int where 1 <= it <= 16
-
 test "a cramped request with holes is met in full, or fails" (
   outline: Sketch,
-  holes: Sketches,
-  width: Side,
-  height: Side,
+  holes: Sketches<5>,
+  width: Between<1, 16>,
+  height: Between<1, 16>,
   seed: Int,
 ) {
   request = Request { ..holed(outline, holes, Bounds.sized(width, height)), attempts: 3 }

@@ -1,7 +1,7 @@
 // Holes in a box that's much longer one way than the other.
 import polygons { Bounds, Kind, Point, Request, Shape, generate }
 import ./judge { expect_met }
-import ./samples { rectangle, small_hole, strip, vast }
+import ./samples { Between, rectangle, small_hole, strip, vast, with_features }
 
 test "a hole that only fits by being long is found" {
   set_time_limit(120s)
@@ -31,14 +31,11 @@ test "a crowded strip has room for 1,000 small holes" {
   expect generate(request, each(0..10)).holes.size == 1_000
 }
 
-type Across = Int where 12 <= it <= 400
-type Pairs = Int where 2 <= it <= 4
-
 // The box's area is the same each time, at 400 for each hole. At 400 across, it's a square.
 test "a box of any length has room for the holes that a square does" (
   kind: Kind,
-  pairs: Pairs,
-  across: Across,
+  pairs: Between<2, 4>,
+  across: Between<12, 400>,
   is_upright: Bool,
   seed: Int,
 ) {
@@ -97,15 +94,12 @@ test "its holes of every kind are squat" {
   expect percent_squat(hole_boxes(request, 100)) >= 80
 }
 
-type Tenfolds = Int where 0 <= it <= 6
-type Count = Int where 1 <= it <= 40
-
 // Features make many draws fail by chance, which is no reason for a hole to be long.
 test "holes with room to be squat typically are, in any outline and box" (
   kinds: (Kind, Kind),
   has_features: Bool,
-  count: Count,
-  tenfolds: Tenfolds,
+  count: Between<1, 40>,
+  tenfolds: Between<0, 6>,
   is_upright: Bool,
   has_clearance: Bool,
   seed: Int,
@@ -117,12 +111,7 @@ test "holes with room to be squat typically are, in any outline and box" (
   } else if kind == :general and not has_clearance {
     Shape { kind, vertices: 24, needles: 10 }
   } else {
-    Shape {
-      kind,
-      vertices: 12,
-      collinear: 2,
-      nearly_collinear: if kind == :right_angled { 0 } else { 2 },
-    }
+    with_features(Shape { kind, vertices: 12 }, collinear: 2, nearly_collinear: 2)
   }
 
   request = Request {

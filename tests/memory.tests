@@ -1,7 +1,7 @@
 // A request takes memory in proportion to its vertices and spots.
 import polygons { Bounds, Kind, Request, Shape, generate }
 import tasks
-import ./samples { rectangle, strip, vast, vast_square }
+import ./samples { Between, rectangle, strip, vast, vast_square }
 
 fn expect_lean(request: Request, seed: Int) {
   items = request.outline.vertices + request.holes.sum(hole => hole.vertices) + request.spots
@@ -21,14 +21,11 @@ test "a large hole takes little memory" {
   expect_lean(Request { outline: rectangle, holes: [Shape { kind, vertices: 50_000 }], bounds }, 0)
 }
 
-type Doublings = Int where 0 <= it <= 6
-type Tenfolds = Int where 0 <= it <= 7
-
 // 16,000 vertices are shared among 1 to 64 holes, in a box from 200 across to a square.
 test "so does any request with holes, in any box" (
   kinds: (Kind, Kind),
-  doublings: Doublings,
-  tenfolds: Tenfolds,
+  doublings: Between<0, 6>,
+  tenfolds: Between<0, 7>,
   is_upright: Bool,
   has_players: Bool,
   seed: Int,

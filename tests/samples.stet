@@ -1,6 +1,9 @@
 // The boxes, shapes and requests that the tests ask for. It isn't a .tests file, so that the
 // scripts in test/ can import it too.
-import polygons { Bounds, Request, Shape }
+import polygons { Bounds, Kind, Request, Shape }
+
+// A generated number, whose range is written where it's used.
+pub type Between<least, most> = Int where least <= it <= most
 
 // The least and the greatest coordinate.
 pub const low = -2_147_483_648
@@ -22,6 +25,39 @@ pub fn general(vertices: Int) -> Shape { Shape { kind: :general, vertices } }
 
 pub const rectangle = right_angled(4)
 pub const small_hole = convex(4)
+
+// A generated shape, as its kind and its pairs of vertices. Every kind can have an even number.
+pub type Sketch = (Kind, Between<2, 6>)
+pub type Sketches<most> = List<Sketch> where it.size <= most
+
+pub fn shape_of(sketch: Sketch) -> Shape { Shape { kind: sketch.0, vertices: 2 * sketch.1 } }
+
+// Makes some of the shape's vertices into features, leaving out those that its kind can't have.
+pub fn with_features(
+  shape: Shape,
+  collinear: Size = 0,
+  nearly_collinear: Size = 0,
+  needles: Size = 0,
+) -> Shape {
+  Shape {
+    ..shape,
+    collinear,
+    nearly_collinear: if shape.kind == :right_angled { 0 } else { nearly_collinear },
+    needles: if shape.kind == :general { needles } else { 0 },
+  }
+}
+
+// Adds the features that the shape's kind can have, as further vertices.
+pub fn plus_features(
+  shape: Shape,
+  collinear: Size = 0,
+  nearly_collinear: Size = 0,
+  needles: Size = 0,
+) -> Shape {
+  var awkward = with_features(shape, collinear, nearly_collinear, needles)
+  awkward.vertices += awkward.collinear + awkward.nearly_collinear + awkward.needles
+  awkward
+}
 
 // Returns a request in the box from (0, 0) to (width, height).
 pub fn in_box(

@@ -1,6 +1,6 @@
 // The same request and seed give the same result.
 import polygons { Bounds, Kind, Outline, Request, Shape, generate }
-import ./samples { convex, in_box, star }
+import ./samples { convex, in_box, star, with_features }
 
 // Describes all that a caller can see of a result, or of a failure.
 fn outcome(request: Request, seed: Int) -> Text {
@@ -17,13 +17,7 @@ fn describe(outline: Outline) -> Text {
 }
 
 fn with_every_feature(kind: Kind, vertices: Int) -> Shape {
-  Shape {
-    kind,
-    vertices,
-    collinear: 4,
-    nearly_collinear: if kind == :right_angled { 0 } else { 2 },
-    needles: if kind == :general { 2 } else { 0 },
-  }
+  with_features(Shape { kind, vertices }, collinear: 4, nearly_collinear: 2, needles: 2)
 }
 
 fn with_every_hole(kind: Kind, vertices: Int) -> Request {

@@ -1,7 +1,9 @@
 // A polygon takes about as long for each vertex, whatever sort of polygon it is.
 import polygons { Bounds, Kind, Request, Shape, generate }
 import tasks
-import ./samples { general, rectangle, small_hole, star, strip, vast, vast_square }
+import ./samples {
+  Between, general, rectangle, small_hole, star, strip, vast, vast_square, with_features,
+}
 
 // In a test, this limit is counted in calls and loop passes, so it's the same on every machine. A
 // plain polygon of these sizes uses at most a third of it.
@@ -28,39 +30,38 @@ test "a general polygon in a thin box is quick" {
 
 test "a shape with a clearance is quick" {
   set_time_limit(120s)
-  kind = each(Kind.all)
-  nearly_collinear = if kind == :right_angled { 0 } else { 1_000 }
-  outline = Shape { kind, vertices: 32_000, collinear: 1_000, nearly_collinear }
+  shape = Shape { kind: each(Kind.all), vertices: 32_000 }
+  outline = with_features(shape, collinear: 1_000, nearly_collinear: 1_000)
   expect_quick(outline, vast_square, 1, clearance: 1_000)
 }
 
-type Magnitude = Int where 1 <= it <= 15
-type Eighths = Int where 0 <= it <= 2
-
 // From four corners turn to all of them, and the rest are collinear. Up to a quarter of those that
 // turn are nearly collinear, and up to an eighth are needles.
-test "any shape is quick" (kind: Kind, magnitude: Magnitude, eighths: Eighths, seed: Int) {
+test "any shape is quick" (
+  kind: Kind,
+  magnitude: Between<1, 15>,
+  eighths: Between<0, 2>,
+  seed: Int,
+) {
   set_time_limit(120s)
   vertices = 2 + (1 << 15)
   turning = 2 + (1 << magnitude)
-  outline = Shape {
-    kind,
-    vertices,
+  outline = with_features(
+    Shape { kind, vertices },
     collinear: vertices - turning,
-    nearly_collinear: if kind == :right_angled { 0 } else { turning * eighths / 8 },
-    needles: if kind == :general { turning * eighths / 16 } else { 0 },
-  }
+    nearly_collinear: turning * eighths / 8,
+    needles: turning * eighths / 16,
+  )
 
   expect_quick(outline, vast_square, seed)
 }
 
 // A thin box has no room for many convex corners.
 type Dented = Kind where it != :convex
-type Doublings = Int where 0 <= it <= 8
 
 test "any shape is quick in a thin box, either way round" (
   kind: Dented,
-  doublings: Doublings,
+  doublings: Between<0, 8>,
   is_upright: Bool,
   seed: Int,
 ) {
@@ -86,11 +87,9 @@ test "many holes in a wide box are quick" {
   expect_holes_within(2s, request, 0)
 }
 
-type Tenfolds = Int where 0 <= it <= 6
-
 test "holes are quick in any outline and box, either way round" (
   kinds: (Kind, Kind),
-  tenfolds: Tenfolds,
+  tenfolds: Between<0, 6>,
   is_upright: Bool,
   has_clearance: Bool,
   seed: Int,
@@ -122,7 +121,7 @@ test "so are holes in a large outline" {
 // A draw that only just fails is far slower than one with room, so a hole mustn't go through many.
 test "a hole that has to be long is as quick as an outline" (
   kind: Dented,
-  doublings: Doublings,
+  doublings: Between<0, 8>,
   is_upright: Bool,
   has_clearance: Bool,
   seed: Int,
