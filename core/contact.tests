@@ -39,7 +39,9 @@ test "splitting finds what testing every pair does, wherever a vertex is moved" 
 
 type Small = Int where 0 <= it <= 7
 
-test "it agrees with the plain version on any rings" (lists: List<List<(Small, Small)>>) {
+test "the search for contact agrees with the plain version on any rings" (
+  lists: List<List<(Small, Small)>>,
+) {
   all_rings = lists.map(pairs_in_ring => pairs_in_ring.map(pair => Point { x: pair.0, y: pair.1 }))
   expect is_free_of_contact(all_rings) == not plain.has_contact(all_rings)
 }

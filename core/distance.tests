@@ -1,7 +1,7 @@
 import ../tests/plain
 import ../tests/samples { high, low }
 
-test "it agrees with the plain version, for every point and wall on a 5 by 5 grid" {
+test "distance agrees with the plain version, for every point and wall on a 5 by 5 grid" {
   points = List.filled_by(25, i => Point { x: i % 5, y: i / 5 })
   halves = each(0..13)
   for wall in points.flat_map(from => points.map(to => Segment { from, to })) {
@@ -12,7 +12,10 @@ test "it agrees with the plain version, for every point and wall on a 5 by 5 gri
   }
 }
 
-test "they agree on the widest gap that fits, anywhere on the grid" (point: Point, wall: Segment) {
+test "the widest gap that fits agrees with the plain version, anywhere on the grid" (
+  point: Point,
+  wall: Segment,
+) {
   var halves = 0
   for bit in reverse 0..34 {
     if Gap { halves: halves + (1 << bit) }.fits_beside(point, wall) { halves += 1 << bit }

@@ -11,7 +11,10 @@ test "segments meet exactly when the plain test says so, for every pair on a 4 b
   }
 }
 
-test "they agree anywhere on the grid" (one: Segment, other: Segment) {
+test "segments meet exactly when the plain test says so, anywhere on the grid" (
+  one: Segment,
+  other: Segment,
+) {
   expect one.meets(other) == plain.segments_meet(one.from, one.to, other.from, other.to)
 }
 

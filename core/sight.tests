@@ -1,6 +1,6 @@
 import ../tests/plain
 
-test "it agrees with the plain version, from every point near a ring and either way round" {
+test "sight agrees with the plain version, from every point near a ring and either way round" {
   pairs: List<(Int, Int)> = each(
     [(0, 0), (4, 0), (8, 0), (8, 8), (4, 4), (0, 8)],
     [(0, 0), (8, 0), (8, 3), (3, 3), (3, 8), (0, 8)],

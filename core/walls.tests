@@ -42,7 +42,7 @@ test "splitting finds what testing every pair does, wherever a vertex is moved" 
 
 type Small = Int where 0 <= it <= 20
 
-test "it agrees with the plain version on any rings" (
+test "the check of clearance agrees with the plain version on any rings" (
   lists: List<List<(Small, Small)>>,
   clearance: Small,
 ) {

@@ -32,15 +32,17 @@ test "whatever is drawn is convex, in the box, and has the right count" (
 }
 
 // No smaller square holds a convex polygon with these counts.
-test "it fills a crowded box" {
+test "a convex ring fills a crowded box" {
   (corners, side) = each((4, 1), (6, 2), (8, 3), (12, 6), (16, 9), (24, 17), (32, 27))
   ring = first_found(corners, Bounds.sized(side, side)) else panic("none was found")
   expect ring.size == corners and is_strictly_convex(ring)
 }
 
-test "it fills a thin box" {
+test "a convex ring fills a thin box" {
   expect first_found(8, Bounds.sized(1000, 3)) is not none
   expect first_found(8, Bounds.sized(3, 1000)) is not none
 }
 
-test "it gives up on a count that can't fit" { expect first_found(7, Bounds.sized(2, 2)) is none }
+test "a count of convex corners that can't fit is given up on" {
+  expect first_found(7, Bounds.sized(2, 2)) is none
+}

@@ -52,7 +52,7 @@ test "a star with features starts at its center" {
   expect_met(request, each(0..100))
 }
 
-test "so does one across the whole grid" {
+test "a star across the whole grid starts at its center" {
   set_time_limit(120s)
   expect_met(Request { outline: star(1000), bounds: whole_grid, spots: 3 }, each(0..10))
 }

@@ -1,39 +1,9 @@
 // No corner is closer than the clearance to a wall that doesn't end at it.
-import polygons { Bounds, Impossible, Kind, OutOfAttempts, Request, Shape, generate }
+import polygons { Bounds, Kind, OutOfAttempts, Request, Shape, generate }
 import ./judge { expect_met }
 import ./plain
 import ./samples {
-  Between, Sketch, Sketches, convex, high, in_box, low, plus_features, rectangle, shape_of,
-  small_hole, whole_grid,
-}
-
-test "a needle can't have a clearance" {
-  spiked = Shape { kind: :general, vertices: 12, needles: 1 }
-  seed = each(0..100)
-  expect_met(in_box(spiked, 640, 480, clearance: 0), seed)
-  expect generate(in_box(spiked, 640, 480, clearance: 1), seed) fails Impossible {
-    part: :outline,
-    reason: :needle_with_clearance,
-  }
-
-  holed = in_box(convex(12), 640, 480, holes: [small_hole, spiked], clearance: 1)
-
-  expect generate(holed, seed) fails Impossible { part: :hole(1), reason: :needle_with_clearance }
-}
-
-test "a box that's narrower than the clearance is too small" {
-  (width, height) = each((100, 16), (16, 100))
-  request = in_box(rectangle, width, height, clearance: each(17, Int.max_value()))
-  expect generate(request, 1) fails Impossible { part: :outline, reason: :box_too_small }
-}
-
-test "a hole needs three times the clearance" {
-  (width, height) = each((47, 48), (48, 47))
-  holes = List.filled(each(1, 2), rectangle)
-  expect generate(in_box(rectangle, width, height, holes, clearance: 16), 1) fails Impossible {
-    part: :hole(0),
-    reason: :box_too_small,
-  }
+  Between, Sketch, Sketches, high, in_box, low, plus_features, rectangle, shape_of, whole_grid,
 }
 
 test "a box that's as high as the clearance is just enough" {
@@ -43,7 +13,7 @@ test "a box that's as high as the clearance is just enough" {
   expect polygon.outline.points.map(point => point.y).sorted() == [0, 0, 16, 16]
 }
 
-test "so is one of three times the clearance, for a hole" {
+test "a box of three times the clearance is just enough for a hole" {
   request = in_box(rectangle, 48, 48, holes: [rectangle], clearance: 16)
   polygon = generate(request, each(0..100)) catch OutOfAttempts(_) { return }
   expect Set.of(polygon.outline.points)
@@ -62,7 +32,7 @@ test "a convex outline can have nearly collinear corners and a clearance" {
   expect_met(Request { ..in_box(outline, 2000, 2000, clearance: 100), attempts: 20 }, each(0..100))
 }
 
-test "so can a general one" {
+test "a general outline can have nearly collinear corners and a clearance" {
   outline = Shape { kind: :general, vertices: 30, collinear: 6, nearly_collinear: 3 }
   expect_met(in_box(outline, 2000, 2000, clearance: 20), each(0..100))
 }

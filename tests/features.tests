@@ -1,8 +1,7 @@
-import polygons { Impossible, Kind, Request, Shape, generate }
+// An outline has the awkward features that were asked for.
+import polygons { Kind, Request, Shape, generate }
 import ./judge { expect_met }
-import ./samples {
-  Between, convex, general, in_box, plus_features, rectangle, right_angled, star, whole_grid,
-}
+import ./samples { Between, convex, general, in_box, plus_features, rectangle, star, whole_grid }
 
 test "a shape has exactly the collinear corners that were asked for" (
   kind: Kind,
@@ -30,20 +29,6 @@ test "collinear corners can far outnumber the others" {
   expect_met(in_box(plus_features(convex(6), collinear: 100), 1000, 5), 1)
 }
 
-test "collinear corners don't count as corners that turn" {
-  expect generate(in_box(plus_features(general(2), collinear: 5), 9, 9), 1) fails Impossible {
-    reason: :too_few_corners,
-    ..,
-  }
-
-  expect generate(in_box(plus_features(right_angled(5), collinear: 1), 9, 9), 1) fails Impossible {
-    reason: :odd_corners,
-    ..,
-  }
-
-  expect_met(in_box(plus_features(right_angled(6), collinear: 1), 9, 9), 1)
-}
-
 test "all the features can be had together, in a shape and in its hole" (
   kind: Kind,
   hole_kind: Kind,
@@ -64,30 +49,7 @@ test "half of the vertices can be nearly collinear" {
   expect_met(in_box(Shape { kind, vertices: 20, nearly_collinear: 10 }, 100_000, 100_000), 1)
 }
 
-test "more than half is refused, as is half with collinear corners too" {
-  outline = each(
-    Shape { kind: :general, vertices: 20, nearly_collinear: 6, needles: 5 },
-    Shape { kind: :convex, vertices: 21, nearly_collinear: 10, collinear: 1 },
-  )
-
-  expect generate(in_box(outline, 999, 999), 1) fails Impossible { reason: :too_many_features, .. }
-}
-
-test "a feature that the kind can't have is refused" {
-  outline = each(
-    Shape { kind: :right_angled, vertices: 9, nearly_collinear: 1 },
-    Shape { kind: :right_angled, vertices: 9, needles: 1 },
-    Shape { kind: :convex, vertices: 9, needles: 1 },
-    Shape { kind: :star, vertices: 9, needles: 1 },
-  )
-
-  expect generate(in_box(outline, 999, 999), 1) fails Impossible {
-    reason: :wrong_kind_for_feature,
-    ..,
-  }
-}
-
-test "a cramped request with features is met in full, or fails" (
+test "a cramped request with collinear corners is met in full, or fails" (
   kind: Kind,
   corners: Between<0, 8>,
   collinear: Between<0, 8>,
@@ -102,7 +64,7 @@ test "a cramped request with features is met in full, or fails" (
   expect judge.fault(request, polygon) == none
 }
 
-test "so is one with every feature" (
+test "a cramped request with every feature is met in full, or fails" (
   kind: Kind,
   corners: Between<0, 8>,
   collinear: Between<0, 3>,

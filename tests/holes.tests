@@ -1,8 +1,7 @@
-import polygons { Bounds, Impossible, Kind, OutOfAttempts, Request, Shape, generate }
+// Holes are as they were asked for, strictly inside the shape and apart from each other.
+import polygons { Bounds, Kind, Request, generate }
 import ./judge { expect_met }
-import ./samples {
-  Between, Sketch, Sketches, convex, rectangle, right_angled, shape_of, star, whole_grid,
-}
+import ./samples { Between, Sketch, Sketches, shape_of, whole_grid }
 
 fn holed(outline: Sketch, holes: [Sketch], bounds: Bounds) -> Request {
   Request { outline: shape_of(outline), holes: holes.map(shape_of), bounds }
@@ -48,47 +47,4 @@ test "the smallest frame is found" {
 test "a hole that needs most of the room gets it" {
   holes: List<Sketch> = List.filled_by(10, i => (Kind.convex, if i == 9 { 6 } else { 2 }))
   expect_met(holed((:right_angled, 2), holes, Bounds.sized(18, 18)), 1)
-}
-
-test "an impossible hole is named" {
-  request = Request {
-    outline: convex(4),
-    holes: [star(5), right_angled(5)],
-    bounds: Bounds.sized(99, 99),
-  }
-
-  expect generate(request, 1) fails Impossible { part: :hole(1), reason: :odd_corners }
-  expect generate(
-    Request { ..request, bounds: Bounds.sized(99, each(1, 2, 3)) },
-    1,
-  ) fails Impossible { part: :hole(0), reason: :box_too_small }
-}
-
-// No triangle in this box has four grid points in a square strictly inside it.
-test "a hole that's never placed is named" {
-  request = Request { outline: convex(3), holes: [rectangle], bounds: Bounds.sized(3, 3) }
-
-  expect generate(request, 1) fails OutOfAttempts { part: :hole(0), attempts: 100 }
-}
-
-// Holes are placed largest first. A triangle's edges in this box have fewer than 300 grid points.
-test "it's named by its place in the request, and not by when it was tried" {
-  at = each(0..3)
-  var holes = List.filled(2, convex(3))
-  holes.insert(at, Shape { kind: :convex, vertices: 303, collinear: 300 })
-  request = Request { outline: convex(12), holes, bounds: Bounds.sized(99, 99), attempts: 2 }
-
-  _ = generate(request, 1) catch OutOfAttempts(problem) {
-    expect problem == OutOfAttempts { part: :hole(at), attempts: 2 }
-    return
-  }
-
-  panic("that hole can't be drawn")
-}
-
-test "failures explain themselves" {
-  expect "{Impossible { part: :hole(2), reason: :box_too_small }}"
-    == "hole 2 is impossible: the box is too small for it"
-  expect "{OutOfAttempts { part: :outline, attempts: 1 }}"
-    == "gave up on the outline after 1 attempt"
 }

@@ -10,7 +10,7 @@ test "a hole that only fits by being long is found" {
   expect_met(Request { outline: rectangle, holes: [hole], bounds }, each(0..10))
 }
 
-test "so is one that has to be thousands of times as long as it's high" {
+test "a hole that has to be thousands of times as long as it's high is found" {
   hole = Shape { ..rectangle, vertices: 50_004, collinear: 50_000 }
   bounds = strip(vast, 6, each(false, true))
   polygon = generate(Request { outline: rectangle, holes: [hole], bounds, attempts: 1 }, 0)
@@ -88,7 +88,7 @@ test "a scrolling level's holes are squat, large, varied and scattered" {
   for quarter in 0..4 { expect quarters.count(other => other == quarter) >= 200 }
 }
 
-test "its holes of every kind are squat" {
+test "a scrolling level's holes of every kind are squat" {
   set_time_limit(120s)
   request = level(Shape { kind: each(Kind.all), vertices: 8 }, scrolling[each(0..3)])
   expect percent_squat(hole_boxes(request, 100)) >= 80

@@ -22,7 +22,7 @@ test "a large hole takes little memory" {
 }
 
 // 16,000 vertices are shared among 1 to 64 holes, in a box from 200 across to a square.
-test "so does any request with holes, in any box" (
+test "any request with holes takes little memory, in any box" (
   kinds: (Kind, Kind),
   doublings: Between<0, 6>,
   tenfolds: Between<0, 7>,

@@ -28,6 +28,12 @@ fn with_every_hole(kind: Kind, vertices: Int) -> Request {
   }
 }
 
+test "a seed repeats its polygon, and other seeds give others" {
+  request = in_box(Shape { kind: each(Kind.all), vertices: 10 }, 100, 100)
+  expect generate(request, 7).outline.points == generate(request, 7).outline.points
+  expect Set.of(List.filled_by(50, seed => generate(request, seed).outline.points)).size == 50
+}
+
 test "a seed repeats a polygon with holes and features, whatever is drawn in between" (
   kind: Kind,
   is_large: Bool,

@@ -107,7 +107,7 @@ test "holes are quick in any outline and box, either way round" (
 }
 
 // A star's long edges make each hole slower, in a square too.
-test "so are holes in a large outline" {
+test "holes in a large outline are quick" {
   kind = each(Kind.all)
   request = Request {
     outline: Shape { kind, vertices: 4_000 },

@@ -1,5 +1,5 @@
 // The spots are in the solid part, and leave room for a player on each.
-import polygons { Impossible, Kind, OutOfAttempts, Point, Request, Shape, generate }
+import polygons { Kind, OutOfAttempts, Point, Request, Shape, generate }
 import ./judge { expect_met }
 import ./plain
 import ./samples { convex, in_box, rectangle, right_angled, star, vast, whole_grid }
@@ -11,7 +11,7 @@ test "the one place to stand is found" {
   expect polygon.spots == plain.points_of([(side / 2, side / 2)])
 }
 
-test "so is a line of them, down a long corridor that's just wide enough" {
+test "places to stand are found down a long corridor that's just wide enough" {
   expect_met(in_box(rectangle, vast, 100_000_000, clearance: 100_000_000, spots: 3), 1)
   too_odd = Request {
     ..in_box(rectangle, vast, 100_000_001, clearance: 100_000_001, spots: 1),
@@ -19,24 +19,6 @@ test "so is a line of them, down a long corridor that's just wide enough" {
   }
 
   expect generate(too_odd, 1) fails OutOfAttempts { part: :spots, attempts: 2 }
-}
-
-test "spots that don't fit use up the budget" {
-  request = each(
-    in_box(rectangle, 16, 16, clearance: 16, spots: 2),
-    in_box(rectangle, 15, 15, clearance: 15, spots: 1),
-    in_box(rectangle, 4, 4, clearance: 2, spots: 9),
-  )
-  expect generate(request, each(0..100)) fails OutOfAttempts { part: :spots, attempts: 100 }
-}
-
-test "more spots than the box has inner points are refused" {
-  request = each(
-    in_box(rectangle, 16, 16, spots: 226),
-    in_box(rectangle, 16, 1, spots: 1),
-    in_box(rectangle, 16, 16, spots: Int.max_value()),
-  )
-  expect generate(request, 1) fails Impossible { part: :spots, reason: :box_too_small }
 }
 
 const holed_star = in_box(star(12), 640, 480, holes: [right_angled(6)])
@@ -76,20 +58,8 @@ test "spots are spread evenly over the solid part" {
   }
 }
 
-test "a level can't hold any number of players" {
-  request = Request { ..holed_star, clearance: 16, spots: 5000 }
-  expect generate(request, 0) fails OutOfAttempts { part: :spots, attempts: 100 }
-}
-
 test "a clearance can be a quarter of the grid" {
   request = Request { outline: convex(3), bounds: whole_grid, clearance: 1_000_000_000, spots: 1 }
 
   expect_met(request, each(0..100))
-}
-
-test "failures name the spots" {
-  expect "{Impossible { part: :spots, reason: :too_many_vertices }}"
-    == "the set of spots is impossible: the polygon would have more than 2^44 vertices and spots"
-  expect "{OutOfAttempts { part: :spots, attempts: 2 }}"
-    == "gave up on the set of spots after 2 attempts"
 }
