@@ -84,3 +84,10 @@ test "two in five of the vertices can be needles" (vertices: Between<5, 100>, se
   outline = Shape { kind: :general, vertices, needles: vertices * 2 / 5 }
   expect_met(in_box(outline, 640, 480), seed)
 }
+
+test "10 needles in 24 vertices, and 40 in 100, are found for every seed" {
+  set_time_limit(120s)
+  (vertices, needles) = each((24, 10), (100, 40))
+  request = in_box(Shape { kind: :general, vertices, needles }, 640, 480)
+  for seed in 0..100 { expect_met(request, seed) }
+}

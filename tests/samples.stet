@@ -59,6 +59,10 @@ pub fn plus_features(
   awkward
 }
 
+pub fn with_every_feature(kind: Kind, vertices: Int) -> Shape {
+  with_features(Shape { kind, vertices }, collinear: 4, nearly_collinear: 2, needles: 2)
+}
+
 // Returns a request in the box from (0, 0) to (width, height).
 pub fn in_box(
   outline: Shape,
@@ -69,4 +73,13 @@ pub fn in_box(
   spots: Int = 0,
 ) -> Request {
   Request { outline, bounds: Bounds.sized(width, height), holes, clearance, spots }
+}
+
+// Returns a request with a hole of each kind, and every feature that each outline can have.
+pub fn with_every_hole(kind: Kind, vertices: Int) -> Request {
+  Request {
+    outline: with_every_feature(kind, vertices),
+    holes: Kind.all.map(hole_kind => with_every_feature(hole_kind, 20)),
+    bounds: Bounds { min_x: -70_000, min_y: 500, max_x: 30_000, max_y: 80_000 },
+  }
 }

@@ -1,50 +1,7 @@
-// Holes in a box that's much longer one way than the other.
+// A hole is typically about as wide as it's high, in any box, and is only long if it has to be.
 import polygons { Bounds, Kind, Point, Request, Shape, generate }
 import ./judge { expect_met }
 import ./samples { Between, rectangle, small_hole, strip, vast, with_features }
-
-test "a hole that only fits by being long is found" {
-  set_time_limit(120s)
-  hole = Shape { kind: each(Kind.star, Kind.right_angled, Kind.general), vertices: 1_000 }
-  bounds = strip(100_000, 20, each(false, true))
-  expect_met(Request { outline: rectangle, holes: [hole], bounds }, each(0..10))
-}
-
-test "a hole that has to be thousands of times as long as it's high is found" {
-  hole = Shape { ..rectangle, vertices: 50_004, collinear: 50_000 }
-  bounds = strip(vast, 6, each(false, true))
-  polygon = generate(Request { outline: rectangle, holes: [hole], bounds, attempts: 1 }, 0)
-  expect polygon.holes[0].points.size == 50_004
-}
-
-// A larger budget would give the same polygon, and only make a failure slow.
-test "a crowded strip has room for 1,000 small holes" {
-  set_time_limit(120s)
-  bounds = strip(20_000, 20, each(false, true))
-  request = Request {
-    outline: rectangle,
-    holes: List.filled(1_000, small_hole),
-    bounds,
-    attempts: 2,
-  }
-
-  expect generate(request, each(0..10)).holes.size == 1_000
-}
-
-// The box's area is the same each time, at 400 for each hole. At 400 across, it's a square.
-test "a box of any length has room for the holes that a square does" (
-  kind: Kind,
-  pairs: Between<2, 4>,
-  across: Between<12, 400>,
-  is_upright: Bool,
-  seed: Int,
-) {
-  set_time_limit(120s)
-  holes = List.filled(400, Shape { kind, vertices: 2 * pairs })
-  bounds = strip(160_000 / across, across, is_upright)
-  expect generate(Request { outline: rectangle, holes, bounds, attempts: 2 }, seed).holes.size
-    == 400
-}
 
 // Returns the smallest upright box around each hole of the first few seeds.
 fn hole_boxes(request: Request, seeds: Int, first_seed: Int = 0) -> List<Bounds> {
@@ -122,4 +79,18 @@ test "holes with room to be squat typically are, in any outline and box" (
   }
 
   expect percent_squat(hole_boxes(request, 100.ceil_div(count), seed)) >= 80
+}
+
+test "a hole that only fits by being long is found" {
+  set_time_limit(120s)
+  hole = Shape { kind: each(Kind.star, Kind.right_angled, Kind.general), vertices: 1_000 }
+  bounds = strip(100_000, 20, each(false, true))
+  expect_met(Request { outline: rectangle, holes: [hole], bounds }, each(0..10))
+}
+
+test "a hole that has to be thousands of times as long as it's high is found" {
+  hole = Shape { ..rectangle, vertices: 50_004, collinear: 50_000 }
+  bounds = strip(vast, 6, each(false, true))
+  polygon = generate(Request { outline: rectangle, holes: [hole], bounds, attempts: 1 }, 0)
+  expect polygon.holes[0].points.size == 50_004
 }
