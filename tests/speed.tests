@@ -2,37 +2,46 @@
 import polygons { Bounds, Kind, Request, Shape, generate }
 import tasks
 import ./samples {
-  Between, general, rectangle, small_hole, star, strip, vast, vast_square, with_features,
+  Between, general, in_box, rectangle, small_hole, star, strip, vast, vast_square, with_features,
 }
 
-// In a test, this limit is counted in calls and loop passes, so it's the same on every machine. A
-// plain polygon of these sizes uses at most a third of it.
-fn expect_quick(outline: Shape, bounds: Bounds, seed: Int, clearance: Int = 0) {
-  request = Request { outline, bounds, clearance }
-  limits = tasks.Limits { cpu: :total(24us * outline.vertices) }
-  vertices = tasks.isolated(limits, f: () => generate(request, seed).outline.points.size)
-  expect vertices == outline.vertices
+// A plain outline of these sizes uses at most a third of this.
+const time_per_vertex = 24us
+
+// Without a limit, the request may take as long as its largest outline or hole would alone. In a
+// test, time is counted in calls and loop passes, so it's the same on every machine.
+fn expect_quick(request: Request, seed: Int, limit: Duration? = none) {
+  largest = max(request.outline.vertices, request.holes.map(hole => hole.vertices).max() else 0)
+  limits = tasks.Limits { cpu: :total(limit else (time_per_vertex * largest)) }
+  sizes = tasks.isolated(limits, f: () => {
+    polygon = generate(request, seed)
+    (polygon.outline.points.size, polygon.holes.size)
+  })
+
+  expect sizes == (request.outline.vertices, request.holes.size)
 }
 
 test "a rectangle with many collinear corners is quick" {
-  expect_quick(Shape { kind: :right_angled, vertices: 40_004, collinear: 40_000 }, vast_square, 3)
+  outline = Shape { kind: :right_angled, vertices: 40_004, collinear: 40_000 }
+  expect_quick(in_box(outline, vast, vast), 3)
 }
 
-test "a star in a thin box is quick" { expect_quick(star(40_000), Bounds.sized(vast, 10), 5) }
+test "a star in a thin box is quick" { expect_quick(in_box(star(40_000), vast, 10), 5) }
 
 test "a star with many nearly collinear corners is quick" {
-  expect_quick(Shape { kind: :star, vertices: 40_000, nearly_collinear: 10_000 }, vast_square, 1)
+  outline = Shape { kind: :star, vertices: 40_000, nearly_collinear: 10_000 }
+  expect_quick(in_box(outline, vast, vast), 1)
 }
 
 test "a general polygon in a thin box is quick" {
-  expect_quick(general(40_000), Bounds.sized(vast, 10), 1)
+  expect_quick(in_box(general(40_000), vast, 10), 1)
 }
 
 test "a shape with a clearance is quick" {
   set_time_limit(120s)
   shape = Shape { kind: each(Kind.all), vertices: 32_000 }
   outline = with_features(shape, collinear: 1_000, nearly_collinear: 1_000)
-  expect_quick(outline, vast_square, 1, clearance: 1_000)
+  expect_quick(in_box(outline, vast, vast, clearance: 1_000), 1)
 }
 
 // From four corners turn to all of them, and the rest are collinear. Up to a quarter of those that
@@ -53,7 +62,7 @@ test "any shape is quick" (
     needles: turning * eighths / 16,
   )
 
-  expect_quick(outline, vast_square, seed)
+  expect_quick(in_box(outline, vast, vast), seed)
 }
 
 // A thin box has no room for many convex corners.
@@ -68,23 +77,13 @@ test "any shape is quick in a thin box, either way round" (
   set_time_limit(120s)
   across = 10 << doublings
   bounds = strip(vast, across, is_upright)
-  expect_quick(Shape { kind, vertices: 32_000 }, bounds, seed)
+  expect_quick(Request { outline: Shape { kind, vertices: 32_000 }, bounds }, seed)
 }
 
-// Each limit that's given to this is about three times what the request uses in a square.
-fn expect_holes_within(time: Duration, request: Request, seed: Int) {
-  limits = tasks.Limits { cpu: :total(time) }
-  expect tasks.isolated(limits, f: () => generate(request, seed).holes.size) == request.holes.size
-}
-
+// This limit and the next two are about three times what the request uses in a square.
 test "many holes in a wide box are quick" {
-  request = Request {
-    outline: rectangle,
-    holes: List.filled(2_000, small_hole),
-    bounds: Bounds.sized(10_000_000, 1_000),
-  }
-
-  expect_holes_within(2s, request, 0)
+  request = in_box(rectangle, 10_000_000, 1_000, holes: List.filled(2_000, small_hole))
+  expect_quick(request, 0, limit: 2s)
 }
 
 test "holes are quick in any outline and box, either way round" (
@@ -103,7 +102,7 @@ test "holes are quick in any outline and box, either way round" (
     clearance: if has_clearance { 8 } else { 0 },
   }
 
-  expect_holes_within(600ms, request, seed)
+  expect_quick(request, seed, limit: 600ms)
 }
 
 // A star's long edges make each hole slower, in a square too.
@@ -115,7 +114,7 @@ test "holes in a large outline are quick" {
     bounds: each(vast_square, Bounds.sized(vast, 100_000), Bounds.sized(100_000, vast)),
   }
 
-  expect_holes_within(if kind == :star { 1s } else { 500ms }, request, 0)
+  expect_quick(request, 0, limit: if kind == :star { 1s } else { 500ms })
 }
 
 // A draw that only just fails is far slower than one with room, so a hole mustn't go through many.
@@ -138,5 +137,5 @@ test "a hole that has to be long is as quick as an outline" (
     clearance,
   }
 
-  expect_holes_within(24us * 32_000, request, seed)
+  expect_quick(request, seed)
 }
