@@ -1,8 +1,7 @@
-// Asks for very large holes, and for very many, and limits the time and memory that they take. The
-// package checks each polygon that it returns.
+// Asks for very large holes, and for very many, and limits the time and memory that they take.
 import polygons { Bounds, Request, Shape }
-import tasks
 import ../tests/samples { rectangle, right_angled, small_hole, star, vast, vast_square }
+import ../tests/trials
 
 // The times below are for an optimized build, and `stet test` builds scripts without optimizing.
 const slowdown = 3
@@ -28,11 +27,5 @@ fn main() {
 // Cuts `count` holes in a rectangle.
 fn cut(count: Size, hole: Shape, bounds: Bounds, time: Duration, megabytes: Int) {
   request = Request { outline: rectangle, holes: List.filled(count, hole), bounds }
-  limits = tasks.Limits { cpu: :total(time * slowdown), memory: megabytes * 1_000_000 }
-  start = Clock.monotonic()
-  holes = tasks.isolated(limits, f: () => polygons.generate(request, 0).holes.size)
-  took = Clock.monotonic() - start
-  Console.print(
-    "{holes} {hole.kind.name} of {hole.vertices} in {bounds.width()} by {bounds.height()}, in {took}"
-  )
+  trials.run(request, seed: 0, time: time * slowdown, megabytes)
 }
