@@ -1,7 +1,8 @@
 // A request that isn't met within its budget says so, and names the part where it got stuck.
 import polygons { OutOfAttempts, Request, Shape, generate }
 import ./judge { expect_met }
-import ./samples { convex, general, in_box, rectangle, right_angled, star, whole_grid }
+import ./outcomes { outcome }
+import ./samples { convex, general, in_box, rectangle, right_angled, small_hole, star, whole_grid }
 
 test "a request that uses up its budget says so, and a larger budget can meet it" {
   request = in_box(convex(48), 49, 49)
@@ -16,6 +17,20 @@ test "a request that uses up its budget says so, and a larger budget can meet it
   }
 
   expect 0 < given_up < 40
+}
+
+test "a larger budget doesn't change a polygon" {
+  level = in_box(star(24), 640, 480, holes: List.filled(4, small_hole), clearance: 16, spots: 1)
+  (attempts, successes) = each((1, 51), (3, 94), (100, 100), (Int.max_value(), 100))
+  var made = 0
+  for seed in 0..100 {
+    found = outcome(Request { ..level, attempts }, seed)
+    if found.starts_with("failed: gave up") { continue }
+    expect found.starts_with("made") and found == outcome(level, seed)
+    made += 1
+  }
+
+  expect made == successes
 }
 
 // No triangle in this box has four grid points in a square strictly inside it.

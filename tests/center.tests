@@ -1,8 +1,19 @@
 // A star's first spot is its center. The judge checks that, with the count and room of the spots.
-import polygons { Bounds, Impossible, OutOfAttempts, Point, Request, Shape, generate }
+import polygons { Bounds, Impossible, Kind, OutOfAttempts, Point, Request, Shape, generate }
 import ./judge { expect_met }
 import ./plain
 import ./samples { in_box, rectangle, star, whole_grid }
+
+test "only a star has a center, whether it's the outline or a hole" {
+  kind = each(Kind.all)
+  holes = Kind.all.map(hole_kind => Shape { kind: hole_kind, vertices: 6 })
+  for seed in 0..100 {
+    polygon = generate(in_box(Shape { kind, vertices: 12 }, 640, 480, holes), seed)
+    expect (polygon.outline.center is not none) == (kind == :star)
+    expect polygon.holes.map(hole => hole.center is not none)
+      == holes.map(hole => hole.kind == :star)
+  }
+}
 
 test "a room starts at its center, and the other spots are scattered" {
   request = in_box(star(24), 640, 480, spots: 10)

@@ -1,6 +1,7 @@
 // An outline has the awkward features that were asked for.
 import polygons { Kind, Request, Shape, generate }
 import ./judge { expect_met }
+import ./plain
 import ./samples { Between, convex, general, in_box, plus_features, rectangle, star, whole_grid }
 
 test "a shape has exactly the collinear corners that were asked for" (
@@ -27,6 +28,14 @@ test "collinear corners can far outnumber the others" {
   triangle = each(convex(3), star(3), general(3))
   expect_met(in_box(plus_features(triangle, collinear: 300), 1000, 1000), 1)
   expect_met(in_box(plus_features(convex(6), collinear: 100), 1000, 5), 1)
+}
+
+test "a ring may start at a collinear vertex" {
+  (kind, recorded) =
+    each((Kind.convex, 52), (Kind.star, 47), (Kind.right_angled, 48), (Kind.general, 45))
+  request = in_box(Shape { kind, vertices: 8, collinear: 4 }, 99, 99)
+  rings = List.filled_by(100, seed => generate(request, seed).outline.points)
+  expect rings.count(ring => plain.lies_on(ring[0], ring[7], ring[1])) == recorded
 }
 
 test "all the features can be had together, in a shape and in its hole" (

@@ -1,8 +1,9 @@
 // Results match those that were recorded in another run, which catches what differs between runs,
 // machines or versions. Only a change that's meant to draw other polygons may record them again.
-import polygons { Kind, Request, Shape }
+import polygons { Kind, Point, Request, Shape, generate }
 import ./outcomes { outcome }
-import ./samples { in_box, star, with_every_feature, with_every_hole }
+import ./plain
+import ./samples { in_box, small_hole, star, with_every_feature, with_every_hole }
 
 // Hashes the outcome of each request on each of `seeds` seeds in a row.
 fn fingerprint(requests: [Request], seeds: Size, first_seed: Int = 0) -> Int {
@@ -61,4 +62,21 @@ test "levels with a star-shaped hole are as recorded" {
 
   request = in_box(Shape { kind, vertices: 24 }, 640, 480, holes: [star(6)], clearance, spots)
   expect fingerprint([request], seeds: 100) == recorded
+}
+
+const recorded_star = plain.points_of([(2, 20), (19, 11), (40, 0), (23, 27), (16, 30), (0, 24)])
+
+test "a star with spots is as recorded" {
+  polygon = generate(in_box(star(6), 40, 30, clearance: 4, spots: 3), 1)
+  expect polygon.outline.points == recorded_star and polygon.twice_area == 876
+  expect polygon.outline.center == Point { x: 15, y: 17 }
+  expect polygon.spots == plain.points_of([(15, 17), (25, 12), (16, 25)])
+}
+
+test "a star with spots and a hole is as recorded" {
+  polygon = generate(in_box(star(6), 40, 30, holes: [small_hole], clearance: 2, spots: 3), 1)
+  expect polygon.outline.points == recorded_star and polygon.twice_area == 841
+  expect polygon.holes.map(hole => hole.points)
+    == [plain.points_of([(19, 19), (22, 21), (23, 16), (17, 16)])]
+  expect polygon.spots == plain.points_of([(15, 17), (28, 17), (3, 23)])
 }

@@ -2,8 +2,10 @@
 // small is tested in core/.
 import polygons { Bounds, Impossible, Kind, Request, Shape, generate }
 import ./judge { expect_met }
+import ./outcomes { outcome }
 import ./samples {
-  convex, general, in_box, plus_features, rectangle, right_angled, small_hole, star, whole_grid,
+  convex, general, in_box, plus_features, rectangle, right_angled, small_hole, star, vast,
+  whole_grid,
 }
 
 test "an outline needs three corners, and a box with room for them" {
@@ -175,6 +177,45 @@ test "spots count toward the limit, after the holes" {
 
 test "a negative clearance or count of spots is the caller's mistake" {
   expect polygons.Clearance.of(-1) is none and polygons.SpotCount.of(-1) is none
+}
+
+test "of several faults, the outline's is named first, then the first hole's, then the spots'" {
+  holes: List<Shape> = [small_hole, convex(2), right_angled(5)]
+  var request = in_box(right_angled(5), 99, 99, holes, spots: 10_000)
+  expect generate(request, 1) fails Impossible { part: :outline, reason: :odd_corners }
+
+  request.outline = rectangle
+  expect generate(request, 1) fails Impossible { part: :hole(1), reason: :too_few_corners }
+
+  request.holes = [small_hole]
+  expect generate(request, 1) fails Impossible { part: :spots, reason: :box_too_small }
+}
+
+test "a star's needle is refused for the kind, and not for the clearance" {
+  request = in_box(Shape { kind: :star, vertices: 9, needles: 1 }, 99, 99, clearance: 1)
+  expect generate(request, 1) fails Impossible { part: :outline, reason: :wrong_kind_for_feature }
+}
+
+test "each refusal of an outline gives its reason in words" {
+  (request, words) = each(
+    (in_box(convex(2), 99, 99), "it needs three corners apart from its features"),
+    (
+      in_box(right_angled(5), 99, 99),
+      "a right-angled outline needs an even number of corners that turn",
+    ),
+    (in_box(Shape { ..star(9), needles: 1 }, 99, 99), "its kind can't have one of its features"),
+    (
+      in_box(Shape { ..general(20), nearly_collinear: 11 }, 99, 99),
+      "it has too few edges for its features",
+    ),
+    (
+      in_box(Shape { ..general(12), needles: 1 }, 99, 99, clearance: 1),
+      "a needle is thinner than any clearance",
+    ),
+    (in_box(general((1 << 44) + 1), vast, vast), "the polygon would have more than 2^44 vertices"),
+  )
+
+  expect outcome(request, 1) == "failed: the outline is impossible: {words}"
 }
 
 test "a refusal names its hole, or the spots" {

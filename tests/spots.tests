@@ -1,5 +1,5 @@
 // The spots are in the solid part, and leave room for a player on each.
-import polygons { Kind, OutOfAttempts, Point, Request, Shape, generate }
+import polygons { Bounds, Kind, OutOfAttempts, Point, Request, Shape, generate }
 import ./judge { expect_met }
 import ./plain
 import ./samples { convex, in_box, rectangle, right_angled, star, vast, whole_grid }
@@ -19,6 +19,15 @@ test "places to stand are found down a long corridor that's just wide enough" {
   }
 
   expect generate(too_odd, 1) fails OutOfAttempts { part: :spots, attempts: 2 }
+}
+
+// README.md warns of this, since the spots do fit.
+test "a huge corridor that's just wide enough is given up on, and a slightly wider one isn't" {
+  set_time_limit(120s)
+  seed = each(0..3)
+  exact = in_box(rectangle, vast, 1_000_000, clearance: 1_000_000, spots: 700)
+  expect generate(exact, seed) fails OutOfAttempts { part: :spots, attempts: 100 }
+  expect_met(Request { ..exact, bounds: Bounds.sized(vast, 1_001_000) }, seed)
 }
 
 const holed_star = in_box(star(12), 640, 480, holes: [right_angled(6)])
