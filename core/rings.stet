@@ -21,6 +21,11 @@ pub fn edge(ring: [Point], index: Int) -> Segment {
   Segment { from: ring[index], to: ring[next_index(ring, index)] }
 }
 
+// Returns the edge that leaves each vertex.
+pub fn edges(ring: [Point]) -> List<Segment> {
+  List.filled_by(ring.size, index => edge(ring, index))
+}
+
 pub fn corner(ring: [Point], index: Int) -> Corner {
   require 0 <= index < ring.size
   claim result == corner_at(ring, index)

@@ -49,11 +49,7 @@ pub fn of_rings(all_rings: [List<Point>]) -> List<Segment> {
   }
 
   var walls = List<Segment>()
-  for ring in all_rings {
-    corners = corners_of(ring)
-    for i in 0..corners.size { walls.push(rings.edge(corners, i)) }
-  }
-
+  for ring in all_rings { walls.append(rings.edges(corners_of(ring))) }
   walls
 }
 

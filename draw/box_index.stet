@@ -2,6 +2,7 @@
 // grid that its box overlaps.
 import ../core/geometry { Bounds, Point, Segment }
 import ../core/rings
+import ./boxes { grown }
 
 pub type BoxIndex<T: Plain + Equal> {
   grid: Grid,
@@ -46,7 +47,7 @@ pub fn BoxIndex.new(area: Bounds, expected: Size, boxes: [Bounds]) -> BoxIndex<T
 
 // Returns an index of a ring's edges, which suits about `expected` edges in all.
 pub fn of_edges(ring: [Point], area: Bounds, expected: Size) -> BoxIndex<Segment> {
-  of_segments(List.filled_by(ring.size, start => rings.edge(ring, start)), area, expected)
+  of_segments(rings.edges(ring), area, expected)
 }
 
 pub fn of_segments(edges: [Segment], area: Bounds, expected: Size) -> BoxIndex<Segment> {
@@ -120,18 +121,6 @@ pub fn BoxIndex.find(self, box: Bounds, matches: fn(T) -> Bool) -> T? {
 // Returns a matching item whose box is within `reach` of this one, along both axes.
 pub fn BoxIndex.find_near(self, box: Bounds, reach: Int, matches: fn(T) -> Bool) -> T? {
   @find(grown(box, reach, @grid.area), matches)
-}
-
-pub fn box_at(point: Point) -> Bounds { Segment { from: point, to: point }.bounds() }
-
-// Returns the box with each side moved out by `reach`, but not past the area that holds it.
-pub fn grown(box: Bounds, reach: Int, area: Bounds) -> Bounds {
-  Bounds {
-    min_x: max(area.min_x, box.min_x - reach),
-    min_y: max(area.min_y, box.min_y - reach),
-    max_x: min(area.max_x, box.max_x + reach),
-    max_y: min(area.max_y, box.max_y + reach),
-  }
 }
 
 // Counts the matching items whose boxes overlap this one.

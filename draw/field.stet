@@ -2,7 +2,8 @@
 import ../core/distance { Gap }
 import ../core/geometry { Bounds, Point, Segment }
 import ../core/rings
-import ./box_index { BoxIndex, box_at }
+import ./box_index { BoxIndex }
+import ./boxes { box_at, box_corners, nearest_in, union }
 
 // It has the edges of the outline and of the holes so far, which are all within the area. A place
 // is clear if it touches none of them, and is at least the gap from each.
@@ -15,17 +16,8 @@ pub fn Field.new(edges: [Segment], expected: Size, gap: Gap) -> Field {
   Field { area, edges: box_index.of_segments(edges, area, expected), gap }
 }
 
-fn union(one: Bounds, other: Bounds) -> Bounds {
-  Bounds {
-    min_x: min(one.min_x, other.min_x),
-    min_y: min(one.min_y, other.min_y),
-    max_x: max(one.max_x, other.max_x),
-    max_y: max(one.max_y, other.max_y),
-  }
-}
-
 pub fn Field.add(edit self, ring: [Point]) {
-  box_index.add_segments(edit @edges, List.filled_by(ring.size, start => rings.edge(ring, start)))
+  box_index.add_segments(edit @edges, rings.edges(ring))
 }
 
 // Says whether a point is inside the outline, outside every hole, and clear of their edges.
@@ -34,7 +26,7 @@ pub fn Field.is_solid(self, point: Point) -> Bool { @is_clear(box_at(point)) and
 // Says no only if no point of the box is solid. For a box of one point, it's exact.
 pub fn Field.may_be_solid(self, box: Bounds) -> Bool {
   // What's too near an edge is convex, so it holds the box if it holds the corners.
-  corners = corners_of(box)
+  corners = box_corners(box)
   covering = @edges.find_near(box, @gap.halves / 2, edge => {
     corners.all(at => edge.meets(Segment { from: at, to: at }) or not @gap.fits_beside(at, edge))
   })
@@ -88,19 +80,6 @@ fn Field.is_touched(self, box: Bounds) -> Bool {
 
 // If they don't touch, an edge and a box are closest at a corner of one of them.
 fn is_near(edge: Segment, box: Bounds, gap: Gap) -> Bool {
-  corners_of(box).any(corner => not gap.fits_beside(corner, edge))
+  box_corners(box).any(corner => not gap.fits_beside(corner, edge))
     or [edge.from, edge.to].any(end => not gap.fits_between(end, nearest_in(box, end)))
-}
-
-pub fn corners_of(box: Bounds) -> [Point; 4] {
-  [
-    Point { x: box.min_x, y: box.min_y },
-    Point { x: box.max_x, y: box.min_y },
-    Point { x: box.max_x, y: box.max_y },
-    Point { x: box.min_x, y: box.max_y },
-  ]
-}
-
-fn nearest_in(box: Bounds, point: Point) -> Point {
-  Point { x: point.x.clamp(box.min_x, box.max_x), y: point.y.clamp(box.min_y, box.max_y) }
 }

@@ -7,6 +7,7 @@ import random { Rng }
 import ../core/geometry { Bounds, Point, Segment, turn }
 import ../core/rings
 import ./box_index { BoxIndex }
+import ./boxes { box_at, grown }
 import ./scatter
 import ./tour { Tour }
 
@@ -63,23 +64,18 @@ pub fn draw(corners: Size, bounds: Bounds, edit rng: Rng) -> List<Point>? {
 fn surroundings(corner: rings.Corner, bounds: Bounds) -> Bounds {
   at = corner.at
   reach = max(2, min(distance(at, corner.before), distance(at, corner.after)))
-  Bounds {
-    min_x: max(bounds.min_x, at.x - reach),
-    min_y: max(bounds.min_y, at.y - reach),
-    max_x: min(bounds.max_x, at.x + reach),
-    max_y: min(bounds.max_y, at.y + reach),
-  }
+  grown(box_at(at), reach, bounds)
 }
 
 fn distance(a: Point, b: Point) -> Int { max((a.x - b.x).abs(), (a.y - b.y).abs()) }
 
 fn Tangle.new(take points: List<Point>, bounds: Bounds) -> Tangle {
   count = points.size
-  boxes = List.filled_by(count, index => rings.edge(points, index).bounds())
+  edge_boxes = rings.edges(points).map(edge => edge.bounds())
   var tangle = Tangle {
     points,
     tour: Tour.new(List.filled_by(count, id => id)),
-    edges: BoxIndex<Link>.new(bounds, count, boxes),
+    edges: BoxIndex<Link>.new(bounds, count, edge_boxes),
     unchecked: [],
   }
 

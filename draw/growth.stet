@@ -6,7 +6,7 @@ import ../core/polygon { Drawing }
 import ../core/request { Kind }
 import ../core/rings
 import ./bends { Bending }
-import ./box_index
+import ./boxes { box_at, grown }
 import ./convex
 import ./scatter
 import ./vectors
@@ -104,7 +104,7 @@ fn length(from: Point, to: Point) -> F64 {
 fn point_near(edge: Segment, bounds: Bounds, clearance: Int, edit rng: Rng) -> Point {
   middle = Point { x: (edge.from.x + edge.to.x) / 2, y: (edge.from.y + edge.to.y) / 2 }
   reach = (0.6 * length(edge.from, edge.to)).to_int() else panic("it's finite")
-  around = box_index.grown(box_index.box_at(middle), max(reach, 2 * clearance), bounds)
+  around = grown(box_at(middle), max(reach, 2 * clearance), bounds)
   scatter.random_point(around, edit rng)
 }
 

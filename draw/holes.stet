@@ -6,7 +6,7 @@ import ../core/geometry { Bounds, Point }
 import ../core/polygon { Drawing }
 import ../core/request { Shape }
 import ../core/rings
-import ./box_index { box_at }
+import ./boxes { box_at, breadth }
 import ./field { Field }
 import ./scatter
 import ./shapes
@@ -37,7 +37,7 @@ pub fn place(wanted: [Shape], outer: [Point], clearance: Int, edit rng: Rng) -> 
   if wanted.is_empty() { return [] }
 
   var field = Field.new(
-    List.filled_by(outer.size, start => rings.edge(outer, start)),
+    rings.edges(outer),
     outer.size + wanted.sum(shape => shape.vertices),
     distance.whole(clearance),
   )
@@ -83,8 +83,6 @@ fn find_hole(
 
   none
 }
-
-fn breadth(box: Bounds) -> Int { min(box.width(), box.height()) }
 
 // Returns about the least area in which a shape is quick to draw. These were found by measuring.
 fn ample_area(shape: Shape, clearance: Int) -> F64 {

@@ -7,8 +7,9 @@ import ../core/geometry { Bounds, Point }
 import ../core/polygon { Drawing }
 import ../core/rings
 import ../core/walls
-import ./box_index { BoxIndex, box_at }
-import ./field { Field, corners_of }
+import ./box_index { BoxIndex }
+import ./boxes { box_at, box_corners, quarters }
+import ./field { Field }
 import ./scatter
 import ./vectors
 
@@ -113,25 +114,8 @@ fn Floor.add(edit self, spot: Point) {
 // Says no only if a cell has no free point. For a cell of one point, it's exact.
 fn Floor.may_have_room(self, cell: Bounds) -> Bool {
   covering = @taken.find_near(cell, @spacing.halves / 2, spot => {
-    corners_of(cell).all(corner => not @spacing.fits_between(spot, corner))
+    box_corners(cell).all(corner => not @spacing.fits_between(spot, corner))
   })
 
   covering is none and @field.may_be_solid(cell)
-}
-
-// Halves a cell along each axis where it has more than one point.
-fn quarters(cell: Bounds) -> List<Bounds> {
-  var parts = List<Bounds>()
-  for (min_y, max_y) in halves(cell.min_y, cell.max_y) {
-    for (min_x, max_x) in halves(cell.min_x, cell.max_x) {
-      parts.push(Bounds { min_x, min_y, max_x, max_y })
-    }
-  }
-
-  parts
-}
-
-fn halves(low: Int, high: Int) -> List<(Int, Int)> {
-  middle = low + (high - low) / 2
-  if low == high { [(low, high)] } else { [(low, middle), (middle + 1, high)] }
 }
