@@ -6,11 +6,11 @@ import ../core/polygon { Drawing }
 import ../core/request { Kind }
 import ../core/rings
 import ../core/walls
-import ./box_index { BoxIndex }
+import ./edge_index { EdgeIndex }
 
 // What keeps a bent edge clear of the others. A star's edges each have a wedge of their own around
 // its center, and only have to stay in it. They're too long for an index to tell apart.
-type Obstacles = wedges(Point) | edges(BoxIndex<Segment>)
+type Obstacles = wedges(Point) | edges(EdgeIndex)
 
 pub type Bending {
   // The ring as it was before any bend.
@@ -42,7 +42,7 @@ pub fn Bending.new(
     obstacles: if drawing.center is some(center) {
       :wedges(center)
     } else {
-      :edges(box_index.of_edges(ring, bounds, expected))
+      :edges(EdgeIndex.new(rings.edges(ring), bounds, expected))
     },
   }
 }
@@ -69,8 +69,8 @@ pub fn Bending.bend(edit self, index: Int, point: Point) -> Bool {
   @bends[index] = point
   edge = rings.edge(@ring, index)
   if edit @obstacles is :edges(edges) {
-    edges.remove(edge.bounds(), edge)
-    for half in halves(edge, point) { edges.add(half.bounds(), half) }
+    edges.remove(edge)
+    edges.add(halves(edge, point))
   }
 
   true
@@ -146,7 +146,7 @@ fn has_room(wall: Segment, corner: Point, other: Segment, gap: Gap) -> Bool {
 }
 
 // Says whether a new edge from a vertex of the ring would meet no edge but that vertex's own.
-fn is_clear(edges: BoxIndex<Segment>, vertex: Point, point: Point) -> Bool {
+fn is_clear(edges: EdgeIndex, vertex: Point, point: Point) -> Bool {
   segment = Segment { from: vertex, to: point }
   edges.find(
     segment.bounds(),

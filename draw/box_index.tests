@@ -1,14 +1,4 @@
-import ../core/geometry { Point, Segment }
-
-type Small = Int where -10 <= it <= 10
-type Corners = (Small, Small, Small, Small)
-
-fn segment_of(corners: Corners) -> Segment {
-  (x, y, other_x, other_y) = corners
-  Segment { from: Point { x, y }, to: Point { x: other_x, y: other_y } }
-}
-
-fn box_of(corners: Corners) -> Bounds { segment_of(corners).bounds() }
+import ../tests/corners { Corners, box_of }
 
 test "a search tries each overlapping item once, and none that was removed" (
   items: List<(Corners, Bool)>,
@@ -20,6 +10,8 @@ test "a search tries each overlapping item once, and none that was removed" (
   for id, (_, is_removed) in items {
     if is_removed { index.remove(boxes[id], id) }
   }
+
+  expect index.entry_count == index.cells.sum(cell => cell.size)
 
   var tried = List<Int>()
   found = index.find(box_of(asked), id => {
@@ -33,27 +25,14 @@ test "a search tries each overlapping item once, and none that was removed" (
   expect found is none and tried.sorted() == expected
   expect index.count(box_of(asked), id => id % 2 == 0) == expected.count(id => id % 2 == 0)
   for id in expected { expect index.find(box_of(asked), other => other == id) == id }
+
+  kept = List.filled_by(items.size, id => id).filter(id => not items[id].1)
+  expect index.remove_all().sorted() == kept
+  expect index.entry_count == 0 and index.cells.all(cell => cell.is_empty())
 }
 
 test "large boxes get large cells, so memory stays in proportion" {
-  area = Bounds.sized(1_000_000, 1_000_000)
-  expect BoxIndex<Int>.new(area, 1000, List.filled(1000, area)).cells.size <= cells_per_item
+  bounds = Bounds.sized(1_000_000, 1_000_000)
+  expect BoxIndex<Int>.new(bounds, 1000, List.filled(1000, bounds)).cells.size <= cells_per_item
   expect BoxIndex<Int>.new(Bounds.sized(2_000_000_000, 1), 1000, []).cells.size <= 1000
-}
-
-// Each edge is added many times over, so that there are enough of them to start with small cells.
-test "edges that are added later take few cells too, and none is lost" (edges: List<Corners>) {
-  repeats = 50
-  area = box_of((-10, -10, 10, 10))
-  expected = 1 + repeats * edges.size
-  var index = of_segments([], area, expected)
-  for corners in edges {
-    add_segments(edit index, List.filled(repeats, segment_of(corners)))
-    expect index.cells.sum(cell => cell.size) <= cells_per_item * expected
-  }
-
-  for corners in edges {
-    expect index.count(box_of(corners), edge => edge == segment_of(corners))
-      == repeats * edges.count(other => other == corners)
-  }
 }

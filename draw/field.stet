@@ -2,23 +2,21 @@
 import ../core/distance { Gap }
 import ../core/geometry { Bounds, Point, Segment }
 import ../core/rings
-import ./box_index { BoxIndex }
 import ./boxes { box_at, box_corners, nearest_in, union }
+import ./edge_index { EdgeIndex }
 
 // It has the edges of the outline and of the holes so far, which are all within the area. A place
 // is clear if it touches none of them, and is at least the gap from each.
-pub type Field { pub readonly area: Bounds, edges: BoxIndex<Segment>, gap: Gap }
+pub type Field { pub readonly area: Bounds, edges: EdgeIndex, gap: Gap }
 
 // It's `expected` to end up with about that many edges.
 pub fn Field.new(edges: [Segment], expected: Size, gap: Gap) -> Field {
   var area = edges[0].bounds()
   for edge in edges { area = union(area, edge.bounds()) }
-  Field { area, edges: box_index.of_segments(edges, area, expected), gap }
+  Field { area, edges: EdgeIndex.new(edges, area, expected), gap }
 }
 
-pub fn Field.add(edit self, ring: [Point]) {
-  box_index.add_segments(edit @edges, rings.edges(ring))
-}
+pub fn Field.add(edit self, ring: [Point]) { @edges.add(rings.edges(ring)) }
 
 // Says whether a point is inside the outline, outside every hole, and clear of their edges.
 pub fn Field.is_solid(self, point: Point) -> Bool { @is_clear(box_at(point)) and @encloses(point) }

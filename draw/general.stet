@@ -21,6 +21,9 @@ type Link { low: Int, high: Int }
 type Tangle {
   points: List<Point>,
   tour: Tour,
+
+  // This isn't an EdgeIndex, which may rearrange its cells. The order in which crossings are found
+  // decides the ring, and untangling only makes the ring shorter.
   edges: BoxIndex<Link>,
 
   // Any two edges that still have to be untangled include one of these.
