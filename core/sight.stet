@@ -33,27 +33,27 @@ pub spec fn sees_all(center: Point, ring: [Point]) -> Bool {
   is_inside(center, ring) and every view: View { not is_blocked(center, ring, view) }
 }
 
-// The point that's s/q of the way along an edge.
-spec data Spot { edge: Int, s: Int }
+// The place that's s/q of the way along an edge.
+spec data Place { edge: Int, s: Int }
 
 // A line of sight to `target`, and an `obstacle` that may be k/m of the way along it.
-spec data View { target: Spot, obstacle: Spot, q: Int, k: Int, m: Int }
+spec data View { target: Place, obstacle: Place, q: Int, k: Int, m: Int }
 
 spec data Offset { x: Int, y: Int }
 
-spec fn is_on_ring(spot: Spot, q: Int, ring: [Point]) -> Bool {
-  q > 0 and 0 <= spot.edge < ring.size and 0 <= spot.s <= q
+spec fn is_on_ring(place: Place, q: Int, ring: [Point]) -> Bool {
+  q > 0 and 0 <= place.edge < ring.size and 0 <= place.s <= q
 }
 
-// Returns q times the vector from the center to a spot.
-spec fn offset_of(spot: Spot, q: Int, center: Point, ring: [Point]) -> Offset {
-  require is_on_ring(spot, q, ring)
+// Returns q times the vector from the center to a place.
+spec fn offset_of(place: Place, q: Int, center: Point, ring: [Point]) -> Offset {
+  require is_on_ring(place, q, ring)
 
-  a = ring[spot.edge]
-  b = ring[(spot.edge + 1) % ring.size]
+  a = ring[place.edge]
+  b = ring[(place.edge + 1) % ring.size]
   Offset {
-    x: (q - spot.s) * (a.x - center.x) + spot.s * (b.x - center.x),
-    y: (q - spot.s) * (a.y - center.y) + spot.s * (b.y - center.y),
+    x: (q - place.s) * (a.x - center.x) + place.s * (b.x - center.x),
+    y: (q - place.s) * (a.y - center.y) + place.s * (b.y - center.y),
   }
 }
 

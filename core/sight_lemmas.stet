@@ -37,22 +37,22 @@ proof fn view_is_clear(center: Point, ring: [Point], is_clockwise: Bool, view: V
     obstacle = off_the_end(view.obstacle, q, center, ring)
     far = mirrored(offset_of(target, q, center, ring), is_clockwise)
     near = mirrored(offset_of(obstacle, q, center, ring), is_clockwise)
-    spot_is_in_its_fan(center, ring, is_clockwise, target, q)
-    spot_is_in_its_fan(center, ring, is_clockwise, obstacle, q)
+    place_is_in_its_fan(center, ring, is_clockwise, target, q)
+    place_is_in_its_fan(center, ring, is_clockwise, obstacle, q)
     farther_is_in_same_fan(fan_of(center, ring, obstacle.edge, is_clockwise), near, far, k, m)
     one_fan_covers(center, ring, is_clockwise, far, target.edge, obstacle.edge)
   }
 }
 
 // The end of an edge is also the start of the next.
-spec fn off_the_end(spot: Spot, q: Int, center: Point, ring: [Point]) -> Spot {
+spec fn off_the_end(place: Place, q: Int, center: Point, ring: [Point]) -> Place {
   opaque
 
-  require is_on_ring(spot, q, ring)
+  require is_on_ring(place, q, ring)
   claim is_on_ring(result, q, ring) and result.s < q
-  claim offset_of(result, q, center, ring) == offset_of(spot, q, center, ring)
+  claim offset_of(result, q, center, ring) == offset_of(place, q, center, ring)
 
-  if spot.s < q { spot } else { Spot { edge: (spot.edge + 1) % ring.size, s: 0 } }
+  if place.s < q { place } else { Place { edge: (place.edge + 1) % ring.size, s: 0 } }
 }
 
 spec fn mirrored(offset: Offset, is_clockwise: Bool) -> Offset {
@@ -88,18 +88,26 @@ spec fn depth(fan: Fan, way: Offset) -> Int {
   sweep(fan.first, way) + sweep(way, fan.last)
 }
 
-proof fn spot_is_in_its_fan(center: Point, ring: [Point], is_clockwise: Bool, spot: Spot, q: Int) {
-  require is_on_ring(spot, q, ring), spot.s < q, goes_around(center, ring, spot.edge, is_clockwise)
+proof fn place_is_in_its_fan(
+  center: Point,
+  ring: [Point],
+  is_clockwise: Bool,
+  place: Place,
+  q: Int,
+) {
+  require is_on_ring(place, q, ring),
+    place.s < q,
+    goes_around(center, ring, place.edge, is_clockwise)
 
-  spec fan = fan_of(center, ring, spot.edge, is_clockwise)
-  spec way = mirrored(offset_of(spot, q, center, ring), is_clockwise)
+  spec fan = fan_of(center, ring, place.edge, is_clockwise)
+  spec way = mirrored(offset_of(place, q, center, ring), is_clockwise)
   claim covers(fan, way) and depth(fan, way) == q * sweep(fan.first, fan.last)
 
   prove sweep(fan.first, fan.last) > 0
-  prove sweep(fan.first, way) == spot.s * sweep(fan.first, fan.last)
+  prove sweep(fan.first, way) == place.s * sweep(fan.first, fan.last)
 
-  // The rest of the fan isn't empty, since the spot isn't at the edge's end.
-  prove sweep(way, fan.last) == (q - spot.s) * sweep(fan.first, fan.last)
+  // The rest of the fan isn't empty, since the place isn't at the edge's end.
+  prove sweep(way, fan.last) == (q - place.s) * sweep(fan.first, fan.last)
 }
 
 proof fn farther_is_in_same_fan(fan: Fan, near: Offset, far: Offset, k: Int, m: Int) {

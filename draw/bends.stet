@@ -106,7 +106,7 @@ fn Bending.keeps_clearance(self, index: Int, point: Point) -> Bool {
     :edges(edges) => halves(edge, point).all(half => {
       edges.find_near(
         half.bounds(),
-        @clearance,
+        gap,
         other => other != edge and not has_room(half, point, other, gap),
       ) is none
     })

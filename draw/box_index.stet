@@ -1,5 +1,6 @@
 // Finds the items near a place. Each item has a box, and is listed in every square cell of a coarse
 // grid that its box overlaps.
+import ../core/distance { Gap }
 import ../core/geometry { Bounds }
 import ./boxes { grown }
 
@@ -88,8 +89,11 @@ pub fn BoxIndex.find(self, box: Bounds, matches: fn(T) -> Bool) -> T? {
   none
 }
 
-// Returns a matching item whose box is within `reach` of this one, along both axes.
-pub fn BoxIndex.find_near(self, box: Bounds, reach: Int, matches: fn(T) -> Bool) -> T? {
+// Returns a matching item. It tries at least those whose boxes are within the gap of this one.
+pub fn BoxIndex.find_near(self, box: Bounds, gap: Gap, matches: fn(T) -> Bool) -> T? {
+  // Boxes are a whole number of steps apart along each axis. So rounding down misses none: one
+  // that's beyond a reach of 2 is at least 3 away, which is more than a gap of 2½.
+  reach = gap.halves / 2
   @find(grown(box, reach, @grid.bounds), matches)
 }
 

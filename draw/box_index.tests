@@ -1,4 +1,7 @@
+import ../core/geometry { Point }
 import ../tests/corners { Corners, box_of }
+import ../tests/plain
+import ./boxes { box_at }
 
 test "a search tries each overlapping item once, and none that was removed" (
   items: List<(Corners, Bool)>,
@@ -29,6 +32,19 @@ test "a search tries each overlapping item once, and none that was removed" (
   kept = List.filled_by(items.size, id => id).filter(id => not items[id].1)
   expect index.remove_all().sorted() == kept
   expect index.entry_count == 0 and index.cells.all(cell => cell.is_empty())
+}
+
+test "a search near a point misses no point that's nearer than the gap, even by half a step" {
+  halves = each(0..14)
+  points = List.filled_by(15 * 15, i => Point { x: i % 15 - 7, y: i / 15 - 7 })
+  var index = BoxIndex<Point>.new(box_of((-7, -7, 7, 7)), points.size, [])
+  for point in points { index.add(box_at(point), point) }
+
+  middle = Point { x: 0, y: 0 }
+  for point in points {
+    if not plain.is_nearer(point, middle, middle, halves) { continue }
+    expect index.find_near(box_at(middle), Gap { halves }, other => other == point) == point
+  }
 }
 
 test "large boxes get large cells, so memory stays in proportion" {

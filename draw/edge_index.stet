@@ -1,4 +1,5 @@
 // Finds the edges near a place. Its memory is in proportion to their number, however long they are.
+import ../core/distance { Gap }
 import ../core/geometry { Bounds, Segment }
 import ./box_index { BoxIndex }
 
@@ -32,13 +33,8 @@ pub fn EdgeIndex.find(self, box: Bounds, matches: fn(Segment) -> Bool) -> Segmen
   @index.find(box, matches)
 }
 
-pub fn EdgeIndex.find_near(
-  self,
-  box: Bounds,
-  reach: Int,
-  matches: fn(Segment) -> Bool,
-) -> Segment? {
-  @index.find_near(box, reach, matches)
+pub fn EdgeIndex.find_near(self, box: Bounds, gap: Gap, matches: fn(Segment) -> Bool) -> Segment? {
+  @index.find_near(box, gap, matches)
 }
 
 pub fn EdgeIndex.count(self, box: Bounds, matches: fn(Segment) -> Bool) -> Size {

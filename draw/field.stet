@@ -1,52 +1,67 @@
-// The solid part of a polygon, indexed to find the places in it that are clear of its edges.
+// The solid part of a polygon, indexed to find the places in it that are clear of its border.
 import ../core/distance { Gap }
 import ../core/geometry { Bounds, Point, Segment }
 import ../core/rings
 import ./boxes { box_at, box_corners, nearest_in, union }
 import ./edge_index { EdgeIndex }
 
-// It has the edges of the outline and of the holes so far, which are all within the area. A place
-// is clear if it touches none of them, and is at least the gap from each.
-pub type Field { pub readonly area: Bounds, edges: EdgeIndex, gap: Gap }
+// A place is clear if it touches no part of the border, and is at least the gap from all of it.
+pub type Field {
+  // The smallest box that holds the outline.
+  pub readonly bounds: Bounds,
 
-// It's `expected` to end up with about that many edges.
-pub fn Field.new(edges: [Segment], expected: Size, gap: Gap) -> Field {
-  var area = edges[0].bounds()
-  for edge in edges { area = union(area, edge.bounds()) }
-  Field { area, edges: EdgeIndex.new(edges, area, expected), gap }
+  // Segments that trace the outline and any holes. They may be edges or whole walls, since both
+  // cover the same points.
+  border: EdgeIndex,
+  gap: Gap,
 }
 
-pub fn Field.add(edit self, ring: [Point]) { @edges.add(rings.edges(ring)) }
+// The border is `expected` to end up with that many segments, once any holes have been cut.
+pub fn Field.new(border: [Segment], expected: Size, gap: Gap) -> Field {
+  var bounds = border[0].bounds()
+  for segment in border { bounds = union(bounds, segment.bounds()) }
+  Field { bounds, border: EdgeIndex.new(border, bounds, expected), gap }
+}
 
-// Says whether a point is inside the outline, outside every hole, and clear of their edges.
-pub fn Field.is_solid(self, point: Point) -> Bool { @is_clear(box_at(point)) and @encloses(point) }
+pub fn Field.cut_hole(edit self, ring: [Point]) { @border.add(rings.edges(ring)) }
 
-// Says no only if no point of the box is solid. For a box of one point, it's exact.
-pub fn Field.may_be_solid(self, box: Bounds) -> Bool {
-  // What's too near an edge is convex, so it holds the box if it holds the corners.
+// Says whether a point is inside the outline, outside every hole, and clear.
+pub fn Field.is_solid(self, point: Point) -> Bool {
+  blocking = @border.find_near(box_at(point), @gap, segment => @is_too_near(point, segment))
+  blocking is none and @encloses(point)
+}
+
+// Says yes only if no point of the box is solid. It never misses that for a box of one point.
+pub fn Field.rules_out(self, box: Bounds) -> Bool {
+  // What's too near a segment is convex, so it holds the box if it holds the corners.
   corners = box_corners(box)
-  covering = @edges.find_near(box, @gap.halves / 2, edge => {
-    corners.all(at => edge.meets(Segment { from: at, to: at }) or not @gap.fits_beside(at, edge))
-  })
-
-  covering is none and (@encloses(corners[0]) or @is_touched(box))
+  covering = @border.find_near(box, @gap, segment => corners.all(at => @is_too_near(at, segment)))
+  covering is not none or not (@encloses(corners[0]) or @is_touched(box))
 }
 
-// The ray goes the short way across the area. The long way, it could pass most of the edges.
+fn Field.is_too_near(self, point: Point, segment: Segment) -> Bool {
+  if @gap.halves == 0 { return segment.meets(Segment { from: point, to: point }) }
+  not @gap.fits_beside(point, segment)
+}
+
+// The ray goes the short way across the field. The long way, it could pass most of the border.
 fn Field.encloses(self, point: Point) -> Bool {
-  crossings = if @area.width() <= @area.height() {
-    ray = Bounds { ..box_at(point), max_x: @area.max_x }
-    @edges.count(ray, edge => rings.ray_crosses(point, edge))
+  crossings = if @bounds.width() <= @bounds.height() {
+    ray = Bounds { ..box_at(point), max_x: @bounds.max_x }
+    @border.count(ray, segment => rings.ray_crosses(point, segment))
   } else {
-    ray = Bounds { ..box_at(point), max_y: @area.max_y }
-    @edges.count(ray, edge => upward_ray_crosses(point, edge))
+    ray = Bounds { ..box_at(point), max_y: @bounds.max_y }
+    @border.count(ray, segment => upward_ray_crosses(point, segment))
   }
 
   crossings % 2 == 1
 }
 
-fn upward_ray_crosses(point: Point, edge: Segment) -> Bool {
-  rings.ray_crosses(flipped(point), Segment { from: flipped(edge.from), to: flipped(edge.to) })
+fn upward_ray_crosses(point: Point, segment: Segment) -> Bool {
+  rings.ray_crosses(flipped(point), Segment {
+    from: flipped(segment.from),
+    to: flipped(segment.to),
+  })
 }
 
 fn flipped(point: Point) -> Point { Point { x: point.y, y: point.x } }
@@ -54,10 +69,11 @@ fn flipped(point: Point) -> Point { Point { x: point.y, y: point.x } }
 pub fn Field.is_clear(self, box: Bounds) -> Bool {
   if @is_touched(box) { return false }
   @gap.halves == 0
-    or @edges.find_near(box, @gap.halves / 2, edge => is_near(edge, box, @gap)) is none
+    or @border.find_near(box, @gap, segment => is_near_box(segment, box, @gap)) is none
 }
 
-// An edge whose own box overlaps this one misses it only if all four corners are on one side of it.
+// A segment whose own box overlaps this one misses it only if all four corners are on one side of
+// it.
 fn Field.is_touched(self, box: Bounds) -> Bool {
   bottom = Segment {
     from: Point { x: box.min_x, y: box.min_y },
@@ -69,15 +85,16 @@ fn Field.is_touched(self, box: Bounds) -> Bool {
     to: Point { x: box.max_x, y: box.max_y },
   }
 
-  blocking = @edges.find(
+  blocking = @border.find(
     box,
-    edge => edge.side_of(bottom) == :neither or edge.side_of(bottom) != edge.side_of(top),
+    segment => segment.side_of(bottom) == :neither
+      or segment.side_of(bottom) != segment.side_of(top),
   )
   blocking is not none
 }
 
-// If they don't touch, an edge and a box are closest at a corner of one of them.
-fn is_near(edge: Segment, box: Bounds, gap: Gap) -> Bool {
-  box_corners(box).any(corner => not gap.fits_beside(corner, edge))
-    or [edge.from, edge.to].any(end => not gap.fits_between(end, nearest_in(box, end)))
+// If they don't touch, a segment and a box are closest at a corner of one of them.
+fn is_near_box(segment: Segment, box: Bounds, gap: Gap) -> Bool {
+  box_corners(box).any(corner => not gap.fits_beside(corner, segment))
+    or [segment.from, segment.to].any(end => not gap.fits_between(end, nearest_in(box, end)))
 }

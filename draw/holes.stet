@@ -47,11 +47,11 @@ pub fn place(wanted: [Shape], outer: [Point], clearance: Int, edit rng: Rng) -> 
   // The holes that need the most room go first.
   var placed = List<(Size, Drawing)>()
   for hole in List.filled_by(wanted.size, i => i).sorted_by(i => -wanted[i].vertices) {
-    allowance = Allowance.new(solid, field.area, wanted.size, ample_area(wanted[hole], clearance))
+    allowance = Allowance.new(solid, field.bounds, wanted.size, ample_area(wanted[hole], clearance))
     var drawing = find_hole(field, wanted[hole], clearance, allowance, edit rng)
       else fail NoRoom { hole }
     drawing.points.reverse()
-    field.add(drawing.points)
+    field.cut_hole(drawing.points)
     placed.push((hole, drawing))
   }
 
@@ -67,11 +67,11 @@ fn find_hole(
 ) -> Drawing? {
   var allowance = first
   for _ in 0..clearings_per_hole {
-    (width, height) = allowance.random_size(field.area, edit rng)
+    (width, height) = allowance.random_size(field.bounds, edit rng)
 
     var clearings = List<Bounds>()
     for _ in 0..points_per_clearing {
-      point = scatter.random_point(field.area, edit rng)
+      point = scatter.random_point(field.bounds, edit rng)
       if not field.is_solid(point) { continue }
       clearings.push(allowance.trim(clearing(field, point, width, height)))
     }
@@ -162,8 +162,8 @@ fn clearing(field: Field, point: Point, width: Int, height: Int) -> Bounds {
 
 // Returns the box with its sides moved out, or none if it would no longer be clear.
 fn widened(field: Field, box: Bounds, left: Int, down: Int, right: Int, up: Int) -> Bounds? {
-  if box.min_x - left < field.area.min_x or box.max_x + right > field.area.max_x { return none }
-  if box.min_y - down < field.area.min_y or box.max_y + up > field.area.max_y { return none }
+  if box.min_x - left < field.bounds.min_x or box.max_x + right > field.bounds.max_x { return none }
+  if box.min_y - down < field.bounds.min_y or box.max_y + up > field.bounds.max_y { return none }
 
   wider = Bounds {
     min_x: box.min_x - left,

@@ -1,5 +1,5 @@
 // Scatters places to stand over the solid part of a polygon, by trying random points. When too
-// many miss, the area is split into ever smaller cells, and those with no room are dropped. So even
+// many miss, the box is split into ever smaller cells, and those with no room are dropped. So even
 // a single free point is found.
 import random { Rng }
 import ../core/distance { Gap }
@@ -50,7 +50,7 @@ pub fn place(
   var floor =
     Floor.new(Field.new(all_walls, all_walls.size, distance.half_of(clearance)), count, clearance)
   if first is some(spot) {
-    if not floor.may_have_room(box_at(spot)) { return none }
+    if not floor.is_free(spot) { return none }
     floor.add(spot)
   }
 
@@ -76,18 +76,18 @@ fn may_hold(all_rings: [List<Point>], count: Size, clearance: Int) -> Bool {
 }
 
 fn Floor.new(take field: Field, count: Size, clearance: Int) -> Floor {
-  taken = BoxIndex<Point>.new(field.area, count, [])
+  taken = BoxIndex<Point>.new(field.bounds, count, [])
   Floor { field, spots: [], taken, spacing: distance.whole(max(1, clearance)) }
 }
 
 // Adds spots until there are enough, or no free point is left.
 fn Floor.scatter(edit self, count: Size, wall_count: Size, edit rng: Rng) {
-  var cells: List<Bounds> = [@field.area]
+  var cells: List<Bounds> = [@field.bounds]
   while not cells.is_empty() {
     @throw_at(cells, count, edit rng)
     if @spots.size == count { return }
 
-    cells = cells.flat_map(quarters).filter(cell => @may_have_room(cell))
+    cells = cells.flat_map(quarters).filter(cell => not @rules_out(cell))
     limit = most_cells + cells_per_item * (wall_count + @spots.size)
     if cells.size > limit { cells = rng.sample(cells, limit) }
   }
@@ -99,7 +99,7 @@ fn Floor.throw_at(edit self, cells: [Bounds], count: Size, edit rng: Rng) {
   while tries > 0 and @spots.size < count {
     tries -= 1
     point = scatter.random_point(cells[rng.below(cells.size)], edit rng)
-    if @may_have_room(box_at(point)) {
+    if @is_free(point) {
       @add(point)
       tries += tries_per_spot
     }
@@ -111,11 +111,18 @@ fn Floor.add(edit self, spot: Point) {
   @taken.add(box_at(spot), spot)
 }
 
-// Says no only if a cell has no free point. For a cell of one point, it's exact.
-fn Floor.may_have_room(self, cell: Bounds) -> Bool {
-  covering = @taken.find_near(cell, @spacing.halves / 2, spot => {
+// Says whether another spot could be at this point.
+fn Floor.is_free(self, point: Point) -> Bool {
+  near = @taken.find_near(box_at(point), @spacing, spot => not @spacing.fits_between(spot, point))
+  near is none and @field.is_solid(point)
+}
+
+// Says yes only if a cell has no free point. It never misses that for a cell of one point, which is
+// why scattering comes to an end.
+fn Floor.rules_out(self, cell: Bounds) -> Bool {
+  covering = @taken.find_near(cell, @spacing, spot => {
     box_corners(cell).all(corner => not @spacing.fits_between(spot, corner))
   })
 
-  covering is none and @field.may_be_solid(cell)
+  covering is not none or @field.rules_out(cell)
 }
