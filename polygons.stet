@@ -8,8 +8,10 @@ pub module
 
 import random
 import ./core/conformance
+import ./core/failures
 import ./core/geometry
 import ./core/polygon
+import ./core/refusals
 import ./core/request as asked
 import ./draw/holes
 import ./draw/shapes
@@ -29,10 +31,10 @@ pub type SpotCount = asked.SpotCount
 pub type Polygon = polygon.Polygon
 pub type Outline = polygon.Outline
 
-pub type Impossible = asked.Impossible
-pub type Part = asked.Part
-pub type Reason = asked.Reason
-pub type OutOfAttempts = asked.OutOfAttempts
+pub type Impossible = failures.Impossible
+pub type Part = failures.Part
+pub type Reason = failures.Reason
+pub type OutOfAttempts = failures.OutOfAttempts
 
 // Returns a polygon that meets the request in full, or fails with Impossible or OutOfAttempts. The
 // same request and seed give the same result, since it uses nothing else.
@@ -40,11 +42,11 @@ pub fn generate(request: Request, seed: Int) -> Polygon fails Impossible | OutOf
     uses nothing {
   claim if succeeds { conformance.meets(request, result) }
   claim attempt.calls.size <= request.attempts
-  claim if fails Impossible(why) { asked.is_fair(request, why) }
+  claim if fails Impossible(why) { refusals.is_fair(request, why) }
   claim if fails Impossible(_) { attempt never called }
   claim if fails OutOfAttempts(_) { attempt.calls.size == request.attempts }
 
-  asked.refuse_if_impossible(request)
+  refusals.refuse_if_impossible(request)
 
   var rng = random.new(seed), stuck_on = Part.outline
   for _ in 0..request.attempts {

@@ -2,6 +2,7 @@
 import random { Rng }
 import ../core/geometry { Bounds, Point }
 import ../core/polygon { Drawing }
+import ../core/refusals { refusal }
 import ../core/request { Shape }
 import ./collinear
 import ./convex
@@ -16,7 +17,7 @@ type Scale { x: Int, y: Int }
 
 // Returns a counterclockwise drawing, or none if this try didn't find one.
 pub fn draw(shape: Shape, bounds: Bounds, clearance: Int, edit rng: Rng) -> Drawing? {
-  if request.refusal(shape, bounds, clearance) is not none { return none }
+  if refusal(shape, bounds, clearance) is not none { return none }
 
   // A random edge passes through few grid points. If they're too few for the collinear corners, the
   // ring is drawn again on a coarser grid, whose every step has some.
@@ -56,9 +57,7 @@ fn Scale.coarser(self, bare: Shape, bounds: Bounds, clearance: Int) -> Scale? {
   x = @x + @x.ceil_div(3)
   y = @y + @y.ceil_div(3)
   for scale in [Scale { x, y }, Scale { x, y: @y }, Scale { x: @x, y }] {
-    if request.refusal(bare, scale.shrink(bounds), scale.steps_in(clearance)) is none {
-      return scale
-    }
+    if refusal(bare, scale.shrink(bounds), scale.steps_in(clearance)) is none { return scale }
   }
 
   none

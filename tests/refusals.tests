@@ -1,5 +1,5 @@
 // An impossible request is refused, with the part and the reason. That no box is wrongly called too
-// small is tested in core/.
+// small is tested in core/refusals.tests.
 import polygons { Bounds, Impossible, Kind, Request, Shape, generate }
 import ./judge { expect_met }
 import ./outcomes { outcome }

@@ -1,5 +1,6 @@
 // A box that holds a shape is never too small for it. These tests find such shapes by themselves.
 import ./geometry { Point }
+import ./request { Kind }
 import ../tests/plain
 import ../tests/samples { high, low }
 
