@@ -7,6 +7,7 @@
 import random { Rng }
 import ./geometry { Point, Segment, are_apart, line_separates, turn }
 import ./rings
+import ./splitting
 
 // An edge runs from the vertex `start` of a ring to the vertex `end`.
 data Edge { segment: Segment, ring: Int, start: Int, end: Int }
@@ -16,6 +17,9 @@ const few_edges = 24
 
 // How many edges are looked at to choose a line.
 const sample_size = 16
+
+// A line is used if it leaves less than this percentage of the pairs. splitting.stet says why.
+const cut_off = 99
 
 // Says whether the only edges that meet are neighbors in the same ring.
 pub fn is_free_of_contact(all_rings: [List<Point>]) -> Bool {
@@ -64,7 +68,7 @@ fn are_all_clear(edges: [Edge]) -> Bool {
     line = dividing_line(edges, edit rng)
     left = edges.filter(edge => reaches_left(edge.segment, line))
     right = edges.filter(edge => reaches_right(edge.segment, line))
-    if pairs(left.size) + pairs(right.size) < pairs(edges.size) * 99 / 100 {
+    if splitting.is_worthwhile(pairs(left.size) + pairs(right.size), pairs(edges.size), cut_off) {
       prove every one in edges {
         every other in edges {
           (left.has(one) and left.has(other))
@@ -108,14 +112,10 @@ fn is_each_pair_clear(edges: [Edge]) -> Bool {
 fn dividing_line(edges: [Edge], edit rng: Rng) -> Segment {
   require edges.size >= sample_size
 
-  sample = List.filled_by(
-    sample_size,
-    i => edges[(i * edges.size + rng.below(edges.size)) / sample_size].segment,
-  )
-
+  sample = splitting.sample(edges, sample_size, edit rng)
   middle = sample_size / 2
-  x = sample.map(segment => segment.from.x).sorted()[middle]
-  y = sample.map(segment => segment.from.y).sorted()[middle]
+  x = sample.map(edge => edge.segment.from.x).sorted()[middle]
+  y = sample.map(edge => edge.segment.from.y).sorted()[middle]
 
   // A line's direction decides which side gets the edges that lie along it.
   candidates = [
@@ -123,18 +123,18 @@ fn dividing_line(edges: [Edge], edit rng: Rng) -> Segment {
     Segment { from: Point { x, y: 1 }, to: Point { x, y: 0 } },
     Segment { from: Point { x: 0, y }, to: Point { x: 1, y } },
     Segment { from: Point { x: 1, y }, to: Point { x: 0, y } },
-    sample[middle - 1],
-    sample[middle],
-    sample[middle + 1],
+    sample[middle - 1].segment,
+    sample[middle].segment,
+    sample[middle + 1].segment,
   ]
 
   candidates.min_by(line => pairs_left(sample, line)) else panic("there are seven candidates")
 }
 
 // Counts the pairs that are still to be tested after a split.
-fn pairs_left(segments: [Segment], line: Segment) -> i128 {
-  pairs(segments.count(segment => reaches_left(segment, line)))
-    + pairs(segments.count(segment => reaches_right(segment, line)))
+fn pairs_left(edges: [Edge], line: Segment) -> i128 {
+  pairs(edges.count(edge => reaches_left(edge.segment, line)))
+    + pairs(edges.count(edge => reaches_right(edge.segment, line)))
 }
 
 spec fn all_clear(edges: [Edge]) -> Bool {

@@ -7,12 +7,16 @@ import random { Rng }
 import ./distance { Gap, is_away_from, line_keeps_away }
 import ./geometry { Point, Segment, cross, turn }
 import ./rings { turn_at }
+import ./splitting
 
 // Below this many points or walls, testing every pair is faster than splitting.
 const few = 24
 
 // How many points and walls are looked at to choose a line.
 const sample_size = 12
+
+// A line is used if it leaves less than this percentage of the pairs. splitting.stet says why.
+const cut_off = 90
 
 // Says whether every corner is at least the gap from every wall that doesn't end at it.
 pub fn have_clearance(all_rings: [List<Point>], gap: Gap) -> Bool {
@@ -75,7 +79,7 @@ pub fn are_clear(points: [Point], walls: [Segment], gap: Gap) -> Bool {
     left_walls = walls.filter(wall => not is_far_left(wall, reversed(line), gap))
     right_walls = walls.filter(wall => not is_far_left(wall, line, gap))
     work = pairs(left.size, left_walls.size) + pairs(right.size, right_walls.size)
-    if work < pairs(points.size, walls.size) * 9 / 10 {
+    if splitting.is_worthwhile(work, pairs(points.size, walls.size), cut_off) {
       prove every point in points {
         every wall in walls {
           (left.has(point) and left_walls.has(wall))
@@ -108,8 +112,8 @@ fn pairs(points: Size, walls: Size) -> i128 { i128(points) * i128(walls) }
 // Picks the line that leaves the fewest pairs of a sample. Upright and level lines suit most
 // shapes, but a star's long spikes are only parted by a line along one of them.
 fn dividing_line(points: [Point], walls: [Segment], gap: Gap, edit rng: Rng) -> Segment {
-  some_points = sample(points, edit rng)
-  some_walls = sample(walls, edit rng)
+  some_points = splitting.sample(points, sample_size, edit rng)
+  some_walls = splitting.sample(walls, sample_size, edit rng)
   middle = sample_size / 2
   x = some_points.map(point => point.x).sorted()[middle]
   y = some_points.map(point => point.y).sorted()[middle]
@@ -125,10 +129,6 @@ fn dividing_line(points: [Point], walls: [Segment], gap: Gap, edit rng: Rng) -> 
     pairs(left, some_walls.count(wall => not is_far_left(wall, reversed(line), gap)))
       + pairs(sample_size - left, some_walls.count(wall => not is_far_left(wall, line, gap)))
   }) else panic("there are four candidates")
-}
-
-fn sample<T: Plain>(items: [T], edit rng: Rng) -> List<T> {
-  List.filled_by(sample_size, i => items[(i * items.size + rng.below(items.size)) / sample_size])
 }
 
 // The vertices that turn, in order.
