@@ -3,7 +3,7 @@
 import polygons { Kind, Point, Request, Shape, generate }
 import ./outcomes { outcome }
 import ./plain
-import ./samples { in_box, small_hole, star, with_every_feature, with_every_hole }
+import ./samples { in_box, rectangle, small_hole, star, with_every_feature, with_every_hole }
 
 // Hashes the outcome of each request on each of `seeds` seeds in a row.
 fn fingerprint(requests: [Request], seeds: Size, first_seed: Int = 0) -> Int {
@@ -79,4 +79,12 @@ test "a star with spots and a hole is as recorded" {
   expect polygon.holes.map(hole => hole.points)
     == [plain.points_of([(19, 19), (22, 21), (23, 16), (17, 16)])]
   expect polygon.spots == plain.points_of([(15, 17), (28, 17), (3, 23)])
+}
+
+test "README.md's first example prints what it shows" {
+  polygon = generate(in_box(star(6), 40, 30, holes: [rectangle]), 1)
+  expect polygon.outline.points
+    == plain.points_of([(39, 28), (22, 28), (15, 26), (16, 21), (5, 2), (36, 2)])
+  expect polygon.holes[0].points == plain.points_of([(20, 16), (31, 16), (31, 6), (20, 6)])
+  expect polygon.outline.inward_corners == 1 and polygon.twice_area == 1102
 }
