@@ -19,5 +19,6 @@
 - An inward corner of a hole is a dent in the hole's own shape, so a convex hole has none.
 - A hole may cover a star's center, unless that's a spot.
 - A caller doesn't choose a hole's size or place. Each is drawn in an upright box that's clear of all other edges, by the clearance if there is one. A longer box doesn't make a hole larger than a lone hole would be in a square that's as broad, unless it needs the room.
+- If a request is impossible in several ways, the outline is named first, then the first such hole, and then the spots.
 - A box whose minimum is above its maximum, a budget below 1, or a negative clearance or count of spots is the caller's mistake, and panics where it's built.
 - A seed's polygon may change from one version of the package to the next.
